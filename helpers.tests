@@ -1,0 +1,25 @@
+// The small world that most tests share. Its screen is 800 by 600, so a candidate loses 0.2 of its
+// score for each 100 pixels that it is from the middle, at (400, 300).
+import vectors { vec2 }
+import ./scene { Candidate, Frame }
+import ./settings { Settings }
+
+pub const usual = Settings { range: 10.0 }
+
+pub fn at(
+  id: Str,
+  x: F64,
+  y: F64 = 300.0,
+  distance: F64 = 5.0,
+  priority: F64 = 0.0,
+) -> Candidate<Text> {
+  Candidate { id, position: vec2(x, y), distance, priority }
+}
+
+pub fn hidden(candidate: Candidate<Text>) -> Candidate<Text> {
+  Candidate { ..candidate, is_visible: false }
+}
+
+pub fn frame(candidates: [Candidate<Text>], elapsed: Duration = 10ms) -> Frame<Text> {
+  Frame { elapsed, screen: vec2(800.0, 600.0), candidates }
+}

@@ -1,0 +1,126 @@
+// Checks the frame that a game supplies, and scores each of its candidates.
+import vectors { Vec2 }
+import ./settings { Settings }
+
+// A place or a direction on the screen, whose top left corner is (0, 0).
+pub type Point = Vec2<F64>
+
+pub data Candidate<Id: Key + Copy + Owned> {
+  // This has to mean the same thing from one frame to the next.
+  id: Id,
+  position: Point,
+  // How far it is from the player, in the units of the range.
+  distance: F64,
+  // This is added to its score.
+  priority: F64 = 0.0,
+  // False if something is in the way, or it's behind the camera.
+  is_visible: Bool = true,
+}
+
+pub data Frame<Id: Key + Copy + Owned> {
+  // The time since the previous frame.
+  elapsed: Duration,
+  // The screen's width and height, in the units of the positions.
+  screen: Point,
+  // Where the player is pointing, if that isn't the middle of the screen.
+  aim: Point? = none,
+  candidates: List<Candidate<Id>>,
+}
+
+// A number here is the index of the candidate that's at fault.
+pub type BadFrame =
+  | negative_elapsed
+  | bad_screen
+  | bad_aim
+  | bad_position(Int)
+  | bad_distance(Int)
+  | bad_priority(Int)
+  | duplicate_id(Int)
+
+BadFrame is Shown {
+  fn text(self) -> Text {
+    match self {
+      :negative_elapsed => "the elapsed time is negative"
+      :bad_screen => "the screen's size is negative or isn't finite"
+      :bad_aim => "the aim isn't finite"
+      :bad_position(index) => "candidate {index} has a position that isn't finite"
+      :bad_distance(index) => "candidate {index} has a distance that's negative or isn't finite"
+      :bad_priority(index) => "candidate {index} has a priority that isn't finite"
+      :duplicate_id(index) => "candidate {index} has the same id as an earlier one"
+    }
+  }
+}
+
+// What one frame says about one candidate.
+pub data Sighting { position: Point, score: F64, is_in_view: Bool, is_in_range: Bool }
+
+// Whether it can become the target.
+pub fn Sighting.is_selectable(self) -> Bool { @is_in_view and @is_in_range }
+
+// A frame that has been checked and scored. Its sightings are in the order of the candidates.
+pub data Scene<Id: Key + Copy + Owned> { aim: Point, sightings: Map<Id, Sighting> }
+
+pub fn Scene.of_frame(frame: Frame<Id>, settings: Settings) -> Scene<Id> fails BadFrame {
+  if frame.elapsed < 0s { fail :negative_elapsed }
+  if not (is_length(frame.screen.x) and is_length(frame.screen.y)) { fail :bad_screen }
+  aim = frame.aim else frame.screen.scale(0.5)
+  if not aim.is_finite() { fail :bad_aim }
+
+  var sightings = Map<Id, Sighting>()
+  sightings.reserve(frame.candidates.size)
+  for index, candidate in frame.candidates {
+    if not candidate.position.is_finite() { fail :bad_position(index) }
+    if not is_length(candidate.distance) { fail :bad_distance(index) }
+    if not candidate.priority.is_finite() { fail :bad_priority(index) }
+
+    sighting = Sighting {
+      position: candidate.position,
+      score: score(candidate, aim, frame.screen, settings),
+      is_in_view: candidate.is_visible and is_on_screen(candidate.position, frame.screen),
+      is_in_range: candidate.distance <= settings.range,
+    }
+
+    if sightings.put(candidate.id, sighting) is not none { fail :duplicate_id(index) }
+  }
+
+  Scene { aim, sightings }
+}
+
+fn is_length(length: F64) -> Bool { length.is_finite() and length >= 0.0 }
+
+// A screen with no area, such as a minimized window's, shows nothing.
+fn is_on_screen(position: Point, screen: Point) -> Bool {
+  0.0 <= position.x < screen.x and 0.0 <= position.y < screen.y
+}
+
+// Both costs are ratios, so the score doesn't depend on the resolution or on the game's units.
+fn score<Id: Key + Copy + Owned>(
+  candidate: Candidate<Id>,
+  aim: Point,
+  screen: Point,
+  settings: Settings,
+) -> F64 {
+  off_aim = (candidate.position - aim).length() / (screen.length() / 2.0)
+  remoteness = candidate.distance / settings.range
+  candidate.priority - settings.aim_weight * off_aim - settings.distance_weight * remoteness
+}
+
+// Returns the selectable candidate that has the lowest cost, or the first of those that tie. One
+// whose cost is none is left out.
+pub fn Scene.cheapest<Id: Key + Copy + Owned, Cost: Ordered + Plain>(
+  self,
+  cost_of: pure fn(Id, Sighting) -> Cost?,
+) -> Id? {
+  var best: (Id, Cost)? = none
+  for id, sighting in @sightings {
+    if not sighting.is_selectable() { continue }
+    cost = cost_of(id, sighting) else continue
+    if best is some((_, lowest)) and not (cost < lowest) { continue }
+    best = (id, cost)
+  }
+
+  best.map(((id, _)) => id)
+}
+
+// Returns the selectable candidate that has the highest score.
+pub fn Scene.best(self) -> Id? { @cheapest((_, sighting) => some(-sighting.score)) }

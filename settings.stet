@@ -1,0 +1,30 @@
+// The numbers that decide how targeting feels.
+
+pub data Settings {
+  // How near a candidate has to be to become the target, in the game's own units.
+  range: F64,
+  // What it costs a candidate's score to be half of the screen's diagonal away from the aim.
+  aim_weight: F64 = 1.0,
+  // What it costs a candidate's score to be at the edge of the range.
+  distance_weight: F64 = 0.5,
+}
+
+pub data BadSetting { name: Text, must_be: Text }
+
+BadSetting is Shown {
+  fn text(self) -> Text { "the setting {@name} must be {@must_be}" }
+}
+
+pub fn Settings.check(self) fails BadSetting {
+  check_setting("range", @range.is_finite() and @range > 0.0, "finite and over 0")
+  check_amount("aim_weight", @aim_weight)
+  check_amount("distance_weight", @distance_weight)
+}
+
+fn check_amount(name: Str, amount: F64) fails BadSetting {
+  check_setting(name, amount.is_finite() and amount >= 0.0, "finite and at least 0")
+}
+
+fn check_setting(name: Str, is_valid: Bool, must_be: Str) fails BadSetting {
+  if not is_valid { fail BadSetting { name, must_be } }
+}

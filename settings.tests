@@ -1,0 +1,14 @@
+test "a range is the only setting that a game has to give" { Settings { range: 10.0 }.check() }
+
+test "a bad amount is refused by its name" {
+  bad = each(-1.0, F64.infinity(), 0.0 / 0.0)
+  good = Settings { range: 10.0 }
+  expect Settings { range: bad }.check() fails BadSetting { name: "range", .. }
+  expect Settings { ..good, aim_weight: bad }.check() fails BadSetting { name: "aim_weight", .. }
+  expect Settings { ..good, distance_weight: bad }.check() fails BadSetting {
+    name: "distance_weight",
+    ..,
+  }
+}
+
+expect Settings { range: 0.0 }.check() fails BadSetting { name: "range", .. }
