@@ -3,6 +3,7 @@
 import vectors { vec2 }
 import ./scene { Candidate, Frame }
 import ./settings { Settings }
+import ./targetlock { Target, Targeter }
 
 pub const usual = Settings { range: 10.0 }
 
@@ -22,4 +23,15 @@ pub fn hidden(candidate: Candidate<Text>) -> Candidate<Text> {
 
 pub fn frame(candidates: [Candidate<Text>], elapsed: Duration = 10ms) -> Frame<Text> {
   Frame { elapsed, screen: vec2(800.0, 600.0), candidates }
+}
+
+// Returns a targeter that has had one frame.
+pub fn looking_at(candidates: [Candidate<Text>], settings: Settings = usual) -> Targeter<Text> {
+  var targeter = Targeter<Text>.new(settings)
+  _ = targeter.update(frame(candidates))
+  targeter
+}
+
+pub fn suggested(id: Str, is_obstructed: Bool = false) -> Target<Text> {
+  Target { id, is_obstructed }
 }

@@ -52,13 +52,24 @@ BadFrame is Shown {
 }
 
 // What one frame says about one candidate.
-pub data Sighting { position: Point, score: F64, is_in_view: Bool, is_in_range: Bool }
+pub data Sighting {
+  position: Point,
+  score: F64,
+  is_in_view: Bool,
+  // Whether it's near enough to become the target.
+  is_in_range: Bool,
+  // Whether it's near enough to stay the target.
+  is_in_slack: Bool,
+}
 
 // Whether it can become the target.
 pub fn Sighting.is_selectable(self) -> Bool { @is_in_view and @is_in_range }
 
 // A frame that has been checked and scored. Its sightings are in the order of the candidates.
 pub data Scene<Id: Key + Copy + Owned> { aim: Point, sightings: Map<Id, Sighting> }
+
+// The scene before the first frame.
+pub fn Scene.empty() -> Scene<Id> { Scene { aim: Vec2.zero(), sightings: Map() } }
 
 pub fn Scene.of_frame(frame: Frame<Id>, settings: Settings) -> Scene<Id> fails BadFrame {
   if frame.elapsed < 0s { fail :negative_elapsed }
@@ -78,6 +89,7 @@ pub fn Scene.of_frame(frame: Frame<Id>, settings: Settings) -> Scene<Id> fails B
       score: score(candidate, aim, frame.screen, settings),
       is_in_view: candidate.is_visible and is_on_screen(candidate.position, frame.screen),
       is_in_range: candidate.distance <= settings.range,
+      is_in_slack: candidate.distance <= settings.range * (1.0 + settings.range_slack),
     }
 
     if sightings.put(candidate.id, sighting) is not none { fail :duplicate_id(index) }

@@ -3,6 +3,10 @@
 pub data Settings {
   // How near a candidate has to be to become the target, in the game's own units.
   range: F64,
+  // How far past the range a target is kept, as a fraction of the range.
+  range_slack: F64 = 0.25,
+  // A target is lost once it has been hidden for this long.
+  grace: Duration = 750ms,
   // What it costs a candidate's score to be half of the screen's diagonal away from the aim.
   aim_weight: F64 = 1.0,
   // What it costs a candidate's score to be at the edge of the range.
@@ -17,12 +21,18 @@ BadSetting is Shown {
 
 pub fn Settings.check(self) fails BadSetting {
   check_setting("range", @range.is_finite() and @range > 0.0, "finite and over 0")
+  check_amount("range_slack", @range_slack)
+  check_time("grace", @grace)
   check_amount("aim_weight", @aim_weight)
   check_amount("distance_weight", @distance_weight)
 }
 
 fn check_amount(name: Str, amount: F64) fails BadSetting {
   check_setting(name, amount.is_finite() and amount >= 0.0, "finite and at least 0")
+}
+
+fn check_time(name: Str, time: Duration) fails BadSetting {
+  check_setting(name, time >= 0s, "at least 0")
 }
 
 fn check_setting(name: Str, is_valid: Bool, must_be: Str) fails BadSetting {

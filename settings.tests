@@ -4,6 +4,7 @@ test "a bad amount is refused by its name" {
   bad = each(-1.0, F64.infinity(), 0.0 / 0.0)
   good = Settings { range: 10.0 }
   expect Settings { range: bad }.check() fails BadSetting { name: "range", .. }
+  expect Settings { ..good, range_slack: bad }.check() fails BadSetting { name: "range_slack", .. }
   expect Settings { ..good, aim_weight: bad }.check() fails BadSetting { name: "aim_weight", .. }
   expect Settings { ..good, distance_weight: bad }.check() fails BadSetting {
     name: "distance_weight",
@@ -12,3 +13,4 @@ test "a bad amount is refused by its name" {
 }
 
 expect Settings { range: 0.0 }.check() fails BadSetting { name: "range", .. }
+expect Settings { range: 1.0, grace: -1ms }.check() fails BadSetting { name: "grace", .. }

@@ -1,3 +1,83 @@
 // Chooses which nearby thing a player means to face or use.
 
 pub module
+
+import ./scene { Scene }
+import ./settings as tuning
+import ./track { Track }
+
+pub type Point = scene.Point
+pub type Candidate<Id: Key + Copy + Owned> = scene.Candidate<Id>
+pub type Frame<Id: Key + Copy + Owned> = scene.Frame<Id>
+pub type BadFrame = scene.BadFrame
+pub type Loss = track.Loss
+pub type Settings = tuning.Settings
+pub type BadSetting = tuning.BadSetting
+
+// What's chosen, and the state of its marker.
+pub data Target<Id: Key + Copy + Owned> { id: Id, is_obstructed: Bool }
+
+// Every call that changes the target or its state returns one of these.
+pub data Change<Id: Key + Copy + Owned> { from: Target<Id>?, to: Target<Id>?, reason: Reason }
+
+pub type Reason =
+  // There was no target, and now something can be suggested.
+  | found
+  // The target went out of view, and is being held.
+  | obstructed
+  // The target came back into view.
+  | revealed
+  // The target is gone. The best that's left, if any, is suggested in the same change.
+  | lost(Loss)
+
+// One player's choice of target.
+pub type Targeter<Id: Key + Copy + Owned> {
+  settings: Settings,
+  latest: Scene<Id>,
+  current: Track<Id>? = none,
+}
+
+pub fn Targeter.new(settings: Settings) -> Targeter<Id> fails BadSetting {
+  settings.check()
+  Targeter { settings, latest: Scene.empty() }
+}
+
+pub fn Targeter.target(self) -> Target<Id>? {
+  @current.map(current => Target { id: current.id, is_obstructed: current.hidden_for is not none })
+}
+
+// Takes in a frame. One that's refused changes nothing.
+pub fn Targeter.update(edit self, frame: Frame<Id>) -> Change<Id>? fails BadFrame {
+  before = @target()
+  @latest = Scene.of_frame(frame, @settings)
+  reason = @advance(frame.elapsed)
+  @change_from(before, reason)
+}
+
+// Moves the target on to the latest scene. It returns the reason that applies if that changed it.
+fn Targeter.advance(edit self, elapsed: Duration) -> Reason {
+  current = @current else {
+    @suggest(@latest.best())
+    return :found
+  }
+
+  match current.follow(@latest, elapsed, @settings.grace) {
+    :lost(loss) => {
+      @suggest(@latest.best())
+      :lost(loss)
+    }
+    :kept(kept) => {
+      @current = kept
+      if kept.hidden_for is none { :revealed } else { :obstructed }
+    }
+  }
+}
+
+fn Targeter.suggest(edit self, choice: Id?) {
+  @current = choice.map(id => Track.start(@latest, id))
+}
+
+fn Targeter.change_from(self, before: Target<Id>?, reason: Reason) -> Change<Id>? {
+  after = @target()
+  if after == before { none } else { Change { from: before, to: after, reason } }
+}

@@ -1,0 +1,28 @@
+// Follows one candidate from frame to frame, and decides when it's lost.
+import ./scene { Point, Scene }
+
+pub data Track<Id: Key + Copy + Owned> {
+  id: Id,
+  position: Point,
+  // The time since the first frame that it was hidden in, or none if it's in view.
+  hidden_for: Duration? = none,
+}
+
+pub type Loss = removed | out_of_range | hidden_too_long
+pub type Followed<Id: Key + Copy + Owned> = kept(Track<Id>) | lost(Loss)
+
+// Starts to follow one of the scene's selectable candidates.
+pub fn Track.start(scene: Scene<Id>, id: Id) -> Track<Id> {
+  Track { id, position: scene.sightings[id].position }
+}
+
+pub fn Track.follow(self, scene: Scene<Id>, elapsed: Duration, grace: Duration) -> Followed<Id> {
+  sighting = scene.sightings.get(@id) else return :lost(:removed)
+  if not sighting.is_in_slack { return :lost(:out_of_range) }
+  if sighting.is_in_view { return :kept(Track { id: @id, position: sighting.position }) }
+
+  // The first hidden frame counts for nothing, so that one slow frame can't use up the grace.
+  hidden_for = if @hidden_for is some(time) { time + elapsed } else { 0s }
+  if hidden_for >= grace { return :lost(:hidden_too_long) }
+  :kept(Track { id: @id, position: sighting.position, hidden_for })
+}
