@@ -11,6 +11,10 @@ pub data Settings {
   aim_weight: F64 = 1.0,
   // What it costs a candidate's score to be at the edge of the range.
   distance_weight: F64 = 0.5,
+  // To take the suggestion, a rival has to lead it by more than this much score…
+  switch_margin: F64 = 0.1,
+  // …on every frame for this long.
+  switch_delay: Duration = 150ms,
 }
 
 pub data BadSetting { name: Text, must_be: Text }
@@ -25,6 +29,8 @@ pub fn Settings.check(self) fails BadSetting {
   check_time("grace", @grace)
   check_amount("aim_weight", @aim_weight)
   check_amount("distance_weight", @distance_weight)
+  check_amount("switch_margin", @switch_margin)
+  check_time("switch_delay", @switch_delay)
 }
 
 fn check_amount(name: Str, amount: F64) fails BadSetting {

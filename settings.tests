@@ -5,6 +5,11 @@ test "a bad amount is refused by its name" {
   good = Settings { range: 10.0 }
   expect Settings { range: bad }.check() fails BadSetting { name: "range", .. }
   expect Settings { ..good, range_slack: bad }.check() fails BadSetting { name: "range_slack", .. }
+  expect Settings { ..good, switch_margin: bad }.check() fails BadSetting {
+    name: "switch_margin",
+    ..,
+  }
+
   expect Settings { ..good, aim_weight: bad }.check() fails BadSetting { name: "aim_weight", .. }
   expect Settings { ..good, distance_weight: bad }.check() fails BadSetting {
     name: "distance_weight",
@@ -14,3 +19,8 @@ test "a bad amount is refused by its name" {
 
 expect Settings { range: 0.0 }.check() fails BadSetting { name: "range", .. }
 expect Settings { range: 1.0, grace: -1ms }.check() fails BadSetting { name: "grace", .. }
+
+expect Settings { range: 1.0, switch_delay: -1ms }.check() fails BadSetting {
+  name: "switch_delay",
+  ..,
+}

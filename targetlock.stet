@@ -2,6 +2,7 @@
 
 pub module
 
+import ./rivals { Rivals }
 import ./scene { Scene }
 import ./settings as tuning
 import ./track { Track }
@@ -23,6 +24,8 @@ pub data Change<Id: Key + Copy + Owned> { from: Target<Id>?, to: Target<Id>?, re
 pub type Reason =
   // There was no target, and now something can be suggested.
   | found
+  // A rival led the suggestion by the margin for long enough.
+  | outscored
   // The target went out of view, and is being held.
   | obstructed
   // The target came back into view.
@@ -35,6 +38,7 @@ pub type Targeter<Id: Key + Copy + Owned> {
   settings: Settings,
   latest: Scene<Id>,
   current: Track<Id>? = none,
+  rivals: Rivals<Id> = Rivals.new(),
 }
 
 pub fn Targeter.new(settings: Settings) -> Targeter<Id> fails BadSetting {
@@ -68,6 +72,11 @@ fn Targeter.advance(edit self, elapsed: Duration) -> Reason {
     }
     :kept(kept) => {
       @current = kept
+      if @rivals.advance(kept.id, @latest, elapsed, @settings) is some(winner) {
+        @suggest(winner)
+        return :outscored
+      }
+
       if kept.hidden_for is none { :revealed } else { :obstructed }
     }
   }
@@ -75,6 +84,7 @@ fn Targeter.advance(edit self, elapsed: Duration) -> Reason {
 
 fn Targeter.suggest(edit self, choice: Id?) {
   @current = choice.map(id => Track.start(@latest, id))
+  @rivals = Rivals.new()
 }
 
 fn Targeter.change_from(self, before: Target<Id>?, reason: Reason) -> Change<Id>? {
