@@ -25,10 +25,11 @@ pub fn frame(candidates: [Candidate<Text>], elapsed: Duration = 10ms) -> Frame<T
   Frame { elapsed, screen: vec2(800.0, 600.0), candidates }
 }
 
-// Returns a targeter that has had one frame.
+// Returns a targeter that has had one frame, and has displayed it.
 pub fn looking_at(candidates: [Candidate<Text>], settings: Settings = usual) -> Targeter<Text> {
   var targeter = Targeter<Text>.new(settings)
   _ = targeter.update(frame(candidates))
+  _ = targeter.display()
   targeter
 }
 

@@ -18,6 +18,14 @@ pub type BadSetting = tuning.BadSetting
 // What's chosen, and the state of its marker.
 pub data Target<Id: Key + Copy + Owned> { id: Id, is_obstructed: Bool }
 
+// What to draw.
+pub data Marker<Id: Key + Copy + Owned> {
+  target: Target<Id>,
+  position: Point,
+  // This is 1 while the target is in view, and falls toward 0 as its grace runs out.
+  opacity: F64,
+}
+
 // Every call that changes the target or its state returns one of these.
 pub data Change<Id: Key + Copy + Owned> { from: Target<Id>?, to: Target<Id>?, reason: Reason }
 
@@ -39,6 +47,8 @@ pub type Targeter<Id: Key + Copy + Owned> {
   latest: Scene<Id>,
   current: Track<Id>? = none,
   rivals: Rivals<Id> = Rivals.new(),
+  // What the player last saw, until it's lost. The target may have moved on since.
+  displayed: Track<Id>? = none,
 }
 
 pub fn Targeter.new(settings: Settings) -> Targeter<Id> fails BadSetting {
@@ -46,14 +56,34 @@ pub fn Targeter.new(settings: Settings) -> Targeter<Id> fails BadSetting {
   Targeter { settings, latest: Scene.empty() }
 }
 
+// Returns the target as it is now, which the player may not have seen yet.
 pub fn Targeter.target(self) -> Target<Id>? {
   @current.map(current => Target { id: current.id, is_obstructed: current.hidden_for is not none })
 }
+
+// Returns the marker to draw, and records that the player has seen it.
+pub fn Targeter.display(edit self) -> Marker<Id>? {
+  @displayed = @current
+  current = try @current
+  Marker {
+    target: try @target(),
+    position: current.position,
+    opacity: current.grace_left(@settings.grace),
+  }
+}
+
+// Returns what a press of the button acts on: the target that was last displayed, or none if that
+// has been lost since.
+pub fn Targeter.press(self) -> Id? { @displayed?.id }
 
 // Takes in a frame. One that's refused changes nothing.
 pub fn Targeter.update(edit self, frame: Frame<Id>) -> Change<Id>? fails BadFrame {
   before = @target()
   @latest = Scene.of_frame(frame, @settings)
+  if @displayed is some(displayed) {
+    @displayed = displayed.follow(@latest, frame.elapsed, @settings.grace).track()
+  }
+
   reason = @advance(frame.elapsed)
   @change_from(before, reason)
 }

@@ -11,6 +11,10 @@ pub data Track<Id: Key + Copy + Owned> {
 pub type Loss = removed | out_of_range | hidden_too_long
 pub type Followed<Id: Key + Copy + Owned> = kept(Track<Id>) | lost(Loss)
 
+pub fn Followed.track(self) -> Track<Id>? {
+  if self is :kept(track) { track } else { none }
+}
+
 // Starts to follow one of the scene's selectable candidates.
 pub fn Track.start(scene: Scene<Id>, id: Id) -> Track<Id> {
   Track { id, position: scene.sightings[id].position }
@@ -25,4 +29,10 @@ pub fn Track.follow(self, scene: Scene<Id>, elapsed: Duration, grace: Duration) 
   hidden_for = if @hidden_for is some(time) { time + elapsed } else { 0s }
   if hidden_for >= grace { return :lost(:hidden_too_long) }
   :kept(Track { id: @id, position: sighting.position, hidden_for })
+}
+
+// Returns the fraction of the grace that hasn't been used.
+pub fn Track.grace_left(self, grace: Duration) -> F64 {
+  hidden_for = @hidden_for else return 1.0
+  1.0 - hidden_for.float_seconds() / grace.float_seconds()
 }
