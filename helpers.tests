@@ -34,5 +34,9 @@ pub fn looking_at(candidates: [Candidate<Text>], settings: Settings = usual) -> 
 }
 
 pub fn suggested(id: Str, is_obstructed: Bool = false) -> Target<Text> {
-  Target { id, is_obstructed }
+  Target { id, is_locked: false, is_obstructed }
+}
+
+pub fn locked(id: Str, is_obstructed: Bool = false) -> Target<Text> {
+  Target { id, is_locked: true, is_obstructed }
 }

@@ -16,7 +16,7 @@ pub type Settings = tuning.Settings
 pub type BadSetting = tuning.BadSetting
 
 // What's chosen, and the state of its marker.
-pub data Target<Id: Key + Copy + Owned> { id: Id, is_obstructed: Bool }
+pub data Target<Id: Key + Copy + Owned> { id: Id, is_locked: Bool, is_obstructed: Bool }
 
 // What to draw.
 pub data Marker<Id: Key + Copy + Owned> {
@@ -40,12 +40,16 @@ pub type Reason =
   | revealed
   // The target is gone. The best that's left, if any, is suggested in the same change.
   | lost(Loss)
+  // The rest are the player's doing.
+  | locked
+  | released
 
 // One player's choice of target.
 pub type Targeter<Id: Key + Copy + Owned> {
   settings: Settings,
   latest: Scene<Id>,
   current: Track<Id>? = none,
+  is_locked: Bool = false,
   rivals: Rivals<Id> = Rivals.new(),
   // What the player last saw, until it's lost. The target may have moved on since.
   displayed: Track<Id>? = none,
@@ -58,7 +62,11 @@ pub fn Targeter.new(settings: Settings) -> Targeter<Id> fails BadSetting {
 
 // Returns the target as it is now, which the player may not have seen yet.
 pub fn Targeter.target(self) -> Target<Id>? {
-  @current.map(current => Target { id: current.id, is_obstructed: current.hidden_for is not none })
+  @current.map(current => Target {
+    id: current.id,
+    is_locked: @is_locked,
+    is_obstructed: current.hidden_for is not none,
+  })
 }
 
 // Returns the marker to draw, and records that the player has seen it.
@@ -75,6 +83,26 @@ pub fn Targeter.display(edit self) -> Marker<Id>? {
 // Returns what a press of the button acts on: the target that was last displayed, or none if that
 // has been lost since.
 pub fn Targeter.press(self) -> Id? { @displayed?.id }
+
+// Locks the target that a press acts on, if there is one.
+pub fn Targeter.lock(edit self) -> Change<Id>? {
+  before = @target()
+  @lock_onto(try @displayed)
+  @change_from(before, :locked)
+}
+
+// Ends the lock. Its target stays as the suggestion, so the marker doesn't jump.
+pub fn Targeter.release(edit self) -> Change<Id>? {
+  before = @target()
+  @is_locked = false
+  @change_from(before, :released)
+}
+
+// Locks the target that a press acts on, or releases it if it's locked already.
+pub fn Targeter.toggle_lock(edit self) -> Change<Id>? {
+  pressed = try @press()
+  if @locked_id() == pressed { @release() } else { @lock() }
+}
 
 // Takes in a frame. One that's refused changes nothing.
 pub fn Targeter.update(edit self, frame: Frame<Id>) -> Change<Id>? fails BadFrame {
@@ -102,7 +130,7 @@ fn Targeter.advance(edit self, elapsed: Duration) -> Reason {
     }
     :kept(kept) => {
       @current = kept
-      if @rivals.advance(kept.id, @latest, elapsed, @settings) is some(winner) {
+      if not @is_locked and @rivals.advance(kept.id, @latest, elapsed, @settings) is some(winner) {
         @suggest(winner)
         return :outscored
       }
@@ -114,7 +142,18 @@ fn Targeter.advance(edit self, elapsed: Duration) -> Reason {
 
 fn Targeter.suggest(edit self, choice: Id?) {
   @current = choice.map(id => Track.start(@latest, id))
+  @is_locked = false
   @rivals = Rivals.new()
+}
+
+fn Targeter.lock_onto(edit self, take choice: Track<Id>) {
+  @current = choice
+  @is_locked = true
+  @rivals = Rivals.new()
+}
+
+fn Targeter.locked_id(self) -> Id? {
+  if @is_locked { @current?.id } else { none }
 }
 
 fn Targeter.change_from(self, before: Target<Id>?, reason: Reason) -> Change<Id>? {
