@@ -15,6 +15,8 @@ pub data Settings {
   switch_margin: F64 = 0.1,
   // …on every frame for this long.
   switch_delay: Duration = 150ms,
+  // How far to either side of a flick's direction a candidate may lie.
+  flick_degrees: F64 = 60.0,
 }
 
 pub data BadSetting { name: Text, must_be: Text }
@@ -31,6 +33,7 @@ pub fn Settings.check(self) fails BadSetting {
   check_amount("distance_weight", @distance_weight)
   check_amount("switch_margin", @switch_margin)
   check_time("switch_delay", @switch_delay)
+  check_setting("flick_degrees", 0.0 < @flick_degrees <= 90.0, "over 0 and at most 90")
 }
 
 fn check_amount(name: Str, amount: F64) fails BadSetting {

@@ -24,3 +24,11 @@ expect Settings { range: 1.0, switch_delay: -1ms }.check() fails BadSetting {
   name: "switch_delay",
   ..,
 }
+
+test "a flick can't be set to reach backward, or nowhere" {
+  flick_degrees = each(0.0, 90.1, 0.0 / 0.0)
+  expect Settings { range: 1.0, flick_degrees }.check() fails BadSetting {
+    name: "flick_degrees",
+    ..,
+  }
+}

@@ -2,6 +2,7 @@
 
 pub module
 
+import ./flicks
 import ./rivals { Rivals }
 import ./scene { Scene }
 import ./settings as tuning
@@ -43,6 +44,7 @@ pub type Reason =
   // The rest are the player's doing.
   | locked
   | released
+  | flicked
 
 // One player's choice of target.
 pub type Targeter<Id: Key + Copy + Owned> {
@@ -104,6 +106,16 @@ pub fn Targeter.toggle_lock(edit self) -> Change<Id>? {
   if @locked_id() == pressed { @release() } else { @lock() }
 }
 
+// Locks the candidate that lies in a direction on the screen from the marker, or from the aim if
+// there's no marker. If nothing lies that way, nothing changes.
+pub fn Targeter.flick(edit self, direction: Point) -> Change<Id>? {
+  before = @target()
+  origin = @anchor()?.position else @latest.aim
+  choice = try flicks.choose(@latest, origin, direction, @settings.flick_degrees)
+  @lock_onto(Track.start(@latest, choice))
+  @change_from(before, :flicked)
+}
+
 // Takes in a frame. One that's refused changes nothing.
 pub fn Targeter.update(edit self, frame: Frame<Id>) -> Change<Id>? fails BadFrame {
   before = @target()
@@ -150,6 +162,12 @@ fn Targeter.lock_onto(edit self, take choice: Track<Id>) {
   @current = choice
   @is_locked = true
   @rivals = Rivals.new()
+}
+
+// Returns where the player believes that the marker is. They know of a lock as soon as they make
+// it, but of a suggestion only once it has been displayed.
+fn Targeter.anchor(self) -> Track<Id>? {
+  if @is_locked { @current } else { @displayed }
 }
 
 fn Targeter.locked_id(self) -> Id? {
