@@ -40,10 +40,10 @@ fn check_amount(name: Str, amount: F64) fails BadSetting {
   check_setting(name, amount.is_finite() and amount >= 0.0, "finite and at least 0")
 }
 
-fn check_time(name: Str, time: Duration) fails BadSetting {
+pub fn check_time(name: Str, time: Duration) fails BadSetting {
   check_setting(name, time >= 0s, "at least 0")
 }
 
-fn check_setting(name: Str, is_valid: Bool, must_be: Str) fails BadSetting {
+pub fn check_setting(name: Str, is_valid: Bool, must_be: Str) fails BadSetting {
   if not is_valid { fail BadSetting { name, must_be } }
 }

@@ -6,6 +6,7 @@ import ./flicks
 import ./rivals { Rivals }
 import ./scene { Scene }
 import ./settings as tuning
+import ./stick
 import ./track { Track }
 
 pub type Point = scene.Point
@@ -15,6 +16,9 @@ pub type BadFrame = scene.BadFrame
 pub type Loss = track.Loss
 pub type Settings = tuning.Settings
 pub type BadSetting = tuning.BadSetting
+pub type Stick = stick.Stick
+pub type StickSettings = stick.StickSettings
+pub type BadReading = stick.BadReading
 
 // What's chosen, and the state of its marker.
 pub data Target<Id: Key + Copy + Owned> { id: Id, is_locked: Bool, is_obstructed: Bool }

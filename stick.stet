@@ -1,0 +1,75 @@
+// Picks out flicks from the readings of an analog stick.
+import ./scene { Point }
+import ./settings { BadSetting, check_setting, check_time }
+
+// A tilt is 0 in the middle and 1 at the rim.
+pub data StickSettings {
+  // The stick is at rest when it's tilted no more than this.
+  rest_tilt: F64 = 0.3,
+  // A flick goes from rest to this tilt.
+  flick_tilt: F64 = 0.7,
+  // A push that takes longer than this to get there isn't a flick.
+  flick_time: Duration = 150ms,
+  // How long the stick has to rest after a push. Without this, a stick that's let go would flick
+  // the other way as it springs past the middle.
+  settle_time: Duration = 30ms,
+}
+
+pub type BadReading = bad_tilt | negative_elapsed
+
+BadReading is Shown {
+  fn text(self) -> Text {
+    match self {
+      :bad_tilt => "the stick's tilt isn't finite"
+      :negative_elapsed => "the elapsed time is negative"
+    }
+  }
+}
+
+// Each Duration is the time since the first reading in that phase.
+type Phase = ready | pushing(Duration) | spent | settling(Duration)
+
+pub type Stick { settings: StickSettings, phase: Phase = :ready }
+
+pub fn Stick.new(settings: StickSettings = StickSettings {}) -> Stick fails BadSetting {
+  check_setting("flick_tilt", 0.0 < settings.flick_tilt <= 1.0, "over 0 and at most 1")
+  check_setting(
+    "rest_tilt",
+    0.0 <= settings.rest_tilt < settings.flick_tilt,
+    "at least 0 and under flick_tilt",
+  )
+  check_time("flick_time", settings.flick_time)
+  check_time("settle_time", settings.settle_time)
+  Stick { settings }
+}
+
+// Takes the stick's tilt on each frame, along the screen's axes. It returns the tilt if this
+// reading completes a flick.
+pub fn Stick.read(edit self, tilt: Point, elapsed: Duration) -> Point? fails BadReading {
+  if not tilt.is_finite() { fail :bad_tilt }
+  if elapsed < 0s { fail :negative_elapsed }
+
+  amount = tilt.length()
+  @phase = if amount <= @settings.rest_tilt { @after_rest(elapsed) } else { @after_push(elapsed) }
+  if @phase is not :pushing(_) or amount < @settings.flick_tilt { return none }
+  @phase = :spent
+  tilt
+}
+
+fn Stick.after_rest(self, elapsed: Duration) -> Phase {
+  rested = match @phase {
+    :ready | :pushing(_) => return :ready
+    :spent => 0s
+    :settling(time) => time + elapsed
+  }
+
+  if rested >= @settings.settle_time { :ready } else { :settling(rested) }
+}
+
+fn Stick.after_push(self, elapsed: Duration) -> Phase {
+  match @phase {
+    :ready => :pushing(0s)
+    :pushing(time) if time + elapsed <= @settings.flick_time => :pushing(time + elapsed)
+    :pushing(_) | :spent | :settling(_) => :spent
+  }
+}
