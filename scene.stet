@@ -117,6 +117,10 @@ fn score<Id: Key + Copy + Owned>(
   candidate.priority - settings.aim_weight * off_aim - settings.distance_weight * remoteness
 }
 
+pub fn Scene.can_select(self, id: Id) -> Bool {
+  @sightings.get(id) is some(sighting) and sighting.is_selectable()
+}
+
 // Returns the selectable candidate that has the lowest cost, or the first of those that tie. One
 // whose cost is none is left out.
 pub fn Scene.cheapest<Id: Key + Copy + Owned, Cost: Ordered + Plain>(

@@ -4,6 +4,7 @@ pub module
 
 import ./flicks
 import ./rivals { Rivals }
+import ./round { Round }
 import ./scene { Scene }
 import ./settings as tuning
 import ./stick
@@ -49,6 +50,7 @@ pub type Reason =
   | locked
   | released
   | flicked
+  | cycled
 
 // One player's choice of target.
 pub type Targeter<Id: Key + Copy + Owned> {
@@ -57,6 +59,7 @@ pub type Targeter<Id: Key + Copy + Owned> {
   current: Track<Id>? = none,
   is_locked: Bool = false,
   rivals: Rivals<Id> = Rivals.new(),
+  cycling: Round<Id> = Round.new(),
   // What the player last saw, until it's lost. The target may have moved on since.
   displayed: Track<Id>? = none,
 }
@@ -93,14 +96,19 @@ pub fn Targeter.press(self) -> Id? { @displayed?.id }
 // Locks the target that a press acts on, if there is one.
 pub fn Targeter.lock(edit self) -> Change<Id>? {
   before = @target()
-  @lock_onto(try @displayed)
+  choice = try @displayed
+  if @locked_id() == choice.id { return none }
+  @cycling = Round.new()
+  @lock_onto(choice)
   @change_from(before, :locked)
 }
 
 // Ends the lock. Its target stays as the suggestion, so the marker doesn't jump.
 pub fn Targeter.release(edit self) -> Change<Id>? {
+  if not @is_locked { return none }
   before = @target()
   @is_locked = false
+  @cycling = Round.new()
   @change_from(before, :released)
 }
 
@@ -116,8 +124,19 @@ pub fn Targeter.flick(edit self, direction: Point) -> Change<Id>? {
   before = @target()
   origin = @anchor()?.position else @latest.aim
   choice = try flicks.choose(@latest, origin, direction, @settings.flick_degrees)
+  @cycling = Round.new()
   @lock_onto(Track.start(@latest, choice))
   @change_from(before, :flicked)
+}
+
+// Locks the next candidate in turn. With no lock, that's the displayed suggestion, unless it has
+// had its turn. A round of turns outlasts a lost target, and any other change by the player ends
+// it.
+pub fn Targeter.cycle(edit self) -> Change<Id>? {
+  before = @target()
+  choice = try @cycling.next(@latest, @anchor())
+  @lock_onto(Track.start(@latest, choice))
+  @change_from(before, :cycled)
 }
 
 // Takes in a frame. One that's refused changes nothing.
@@ -160,9 +179,13 @@ fn Targeter.suggest(edit self, choice: Id?) {
   @current = choice.map(id => Track.start(@latest, id))
   @is_locked = false
   @rivals = Rivals.new()
+
+  // With nothing left to select, the round is over.
+  if choice is none { @cycling = Round.new() }
 }
 
 fn Targeter.lock_onto(edit self, take choice: Track<Id>) {
+  @cycling.visit(choice.id)
   @current = choice
   @is_locked = true
   @rivals = Rivals.new()

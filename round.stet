@@ -1,0 +1,45 @@
+// Decides where cycling goes next.
+//
+// It goes by which candidates have had their turn, and uses their positions only to order those
+// that haven't. So however they move, none is skipped and none gets two turns.
+import ./scene { Point, Scene }
+import ./track { Track }
+
+// The candidates that have had a turn, with the most recent last.
+pub type Round<Id: Key + Copy + Owned> { visited: List<Id> }
+
+pub fn Round.new() -> Round<Id> { Round { visited: [] } }
+
+// Returns the selectable candidate whose turn is next. Those that haven't had one come first,
+// starting with `start` and sweeping right from it, or with the best if there's no start. After
+// those comes the one that has waited longest.
+pub fn Round.next(self, scene: Scene<Id>, start: Track<Id>?) -> Id? {
+  visited = Set.of(@visited)
+  newcomer = if start is some(from) {
+    scene.cheapest((id, sighting) => {
+      if visited.has(id) {
+        none
+      } else {
+        some((id != from.id, sweep_order(from.position, sighting.position)))
+      }
+    })
+  } else {
+    scene.cheapest((id, sighting) => if visited.has(id) { none } else { some(-sighting.score) })
+  }
+
+  newcomer else @visited.first_where(id => scene.can_select(id))
+}
+
+// Orders the screen from left to right and then downward, beginning at `start` and wrapping around.
+fn sweep_order(start: Point, position: Point) -> (Bool, F64, F64) {
+  has_wrapped = (position.x, position.y) < (start.x, start.y)
+  (has_wrapped, position.x, position.y)
+}
+
+// Records the turn that `next` chose.
+pub fn Round.visit(edit self, id: Id) {
+  // Any that had waited longer were passed over as unselectable. Forgetting them keeps the list
+  // short, and puts them first if they return.
+  if @visited.find(id) is some(index) { @visited.remove_range(0, index + 1) }
+  @visited.push(id)
+}

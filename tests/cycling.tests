@@ -1,0 +1,103 @@
+import targetlock { Change, Targeter }
+import vectors { vec2 }
+import ../helpers { at, frame, hidden, locked, looking_at, suggested, usual }
+
+const a = at("a", 100.0)
+const b = at("b", 400.0)
+const c = at("c", 500.0)
+const d = at("d", 700.0)
+
+// Cycles some number of times, and returns the ids that it went to, or a dot where it didn't move.
+fn cycled(edit targeter: Targeter<Text>, times: Int) -> Text {
+  var visits = ""
+  for _ in 0..times { visits.add(targeter.cycle()?.to?.id else ".") }
+  visits
+}
+
+test "cycling locks the suggestion, and then sweeps right and wraps around" {
+  var targeter = looking_at([d, b, a, c])
+  expect targeter.cycle() == Change { from: suggested("b"), to: locked("b"), reason: :cycled }
+  expect cycled(edit targeter, 7) == "cdabcda"
+}
+
+test "cycling from a lock moves on from it" {
+  var targeter = looking_at([a, b, c])
+  _ = targeter.lock()
+  expect cycled(edit targeter, 3) == "cab"
+}
+
+test "candidates that change places each get one turn" {
+  var targeter = looking_at([a, b, c, d])
+  expect cycled(edit targeter, 2) == "bc"
+  _ = targeter.update(frame([a, at("b", 600.0), c, at("d", 50.0)]))
+  expect cycled(edit targeter, 6) == "dabcda"
+}
+
+test "candidates in the same place each get one turn" {
+  var targeter = looking_at([at("x", 400.0), at("y", 400.0), at("z", 400.0, priority: 1.0)])
+  expect cycled(edit targeter, 6) == "zxyzxy"
+}
+
+test "a newcomer gets its turn before anything gets a second" {
+  var targeter = looking_at([b, c])
+  expect cycled(edit targeter, 2) == "bc"
+  _ = targeter.update(frame([a, b, c]))
+  expect cycled(edit targeter, 3) == "abc"
+}
+
+test "one that's hidden is passed over, and gets its turn when it's back" {
+  var targeter = looking_at([a, b, hidden(c), d])
+  expect cycled(edit targeter, 5) == "bdabd"
+  _ = targeter.update(frame([a, b, c, d]))
+  expect cycled(edit targeter, 4) == "cabd"
+}
+
+test "leaving and coming back doesn't earn a second turn" {
+  var targeter = looking_at([a, b, c, d])
+  expect cycled(edit targeter, 2) == "bc"
+  _ = targeter.update(frame([a, c, d]))
+  _ = targeter.update(frame([a, at("b", 600.0), c, d]))
+  expect cycled(edit targeter, 3) == "dab"
+}
+
+test "a round outlasts a lost target" {
+  var targeter = looking_at([a, b, c, d])
+  expect cycled(edit targeter, 2) == "bc"
+  _ = targeter.update(frame([a, b, d]))
+  expect targeter.display()?.target == suggested("b")
+  expect cycled(edit targeter, 4) == "dabd"
+}
+
+test "a flick or a release starts a new round" {
+  var targeter = looking_at([a, b, c, d])
+  expect cycled(edit targeter, 3) == "bcd"
+  _ = targeter.flick(vec2(-1.0, 0.0))
+  expect cycled(edit targeter, 2) == "da"
+  _ = targeter.release()
+  _ = targeter.display()
+  expect cycled(edit targeter, 4) == "abcd"
+}
+
+test "input that changes nothing doesn't end a round" {
+  var targeter = looking_at([a, b, c, d])
+  expect cycled(edit targeter, 2) == "bc"
+  _ = targeter.update(frame([a, at("b", 600.0), c, d]))
+  _ = targeter.display()
+  expect targeter.lock() is none and targeter.flick(vec2(0.0, 1.0)) is none
+  expect cycled(edit targeter, 2) == "da"
+}
+
+test "with nothing else to go to, cycling changes nothing" {
+  var targeter = looking_at([])
+  expect cycled(edit targeter, 1) == "."
+  _ = targeter.update(frame([a]))
+  expect cycled(edit targeter, 3) == "a.."
+  _ = targeter.update(frame([hidden(a)]))
+  expect cycled(edit targeter, 1) == "." and targeter.target() == locked("a", true)
+}
+
+test "with no marker, cycling starts at the best" {
+  var targeter = Targeter<Text>.new(usual)
+  _ = targeter.update(frame([a, b, c]))
+  expect cycled(edit targeter, 3) == "bca"
+}
