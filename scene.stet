@@ -72,6 +72,10 @@ pub data Scene<Id: Key + Copy + Owned> { aim: Point, sightings: Map<Id, Sighting
 pub fn Scene.empty() -> Scene<Id> { Scene { aim: Vec2.zero(), sightings: Map() } }
 
 pub fn Scene.of_frame(frame: Frame<Id>, settings: Settings) -> Scene<Id> fails BadFrame {
+  claim if succeeds {
+    describes(result.sightings, frame.candidates, frame, settings)
+  }
+
   if frame.elapsed < 0s { fail :negative_elapsed }
   if not (is_length(frame.screen.x) and is_length(frame.screen.y)) { fail :bad_screen }
   aim = frame.aim else frame.screen.scale(0.5)
@@ -80,6 +84,8 @@ pub fn Scene.of_frame(frame: Frame<Id>, settings: Settings) -> Scene<Id> fails B
   var sightings = Map<Id, Sighting>()
   sightings.reserve(frame.candidates.size)
   for index, candidate in frame.candidates {
+    invariant describes(sightings, frame.candidates[..index], frame, settings)
+
     if not candidate.position.is_finite() { fail :bad_position(index) }
     if not is_length(candidate.distance) { fail :bad_distance(index) }
     if not candidate.priority.is_finite() { fail :bad_priority(index) }
@@ -140,3 +146,31 @@ pub fn Scene.cheapest<Id: Key + Copy + Owned, Cost: Ordered + Plain>(
 
 // Returns the selectable candidate that has the highest score.
 pub fn Scene.best(self) -> Id? { @cheapest((_, sighting) => some(-sighting.score)) }
+
+// The rest is for claims.
+
+pub spec fn Candidate.shows_in(self, frame: Frame<Id>) -> Bool {
+  @is_visible and 0.0 <= @position.x < frame.screen.x and 0.0 <= @position.y < frame.screen.y
+}
+
+pub spec fn Candidate.is_near_enough_to_keep(self, settings: Settings) -> Bool {
+  @distance <= settings.range * (1.0 + settings.range_slack)
+}
+
+// Whether there's a true sighting of each candidate, and of nothing else.
+spec fn describes<Id: Key + Copy + Owned>(
+  sightings: Map<Id, Sighting>,
+  candidates: [Candidate<Id>],
+  frame: Frame<Id>,
+  settings: Settings,
+) -> Bool {
+  (every id, _ in sightings {
+    any candidate in candidates { candidate.id == id }
+  })
+    and every candidate in candidates {
+      sightings.get(candidate.id) is some(sighting)
+        and sighting.is_in_view == candidate.shows_in(frame)
+        and sighting.is_in_range == (candidate.distance <= settings.range)
+        and sighting.is_in_slack == candidate.is_near_enough_to_keep(settings)
+    }
+}

@@ -63,8 +63,11 @@ pub type Targeter<Id: Key + Copy + Owned> {
   // What the player last saw, until it's lost. The target may have moved on since.
   displayed: Track<Id>? = none,
 }
+  claim if @is_locked { @current is not none }
 
 pub fn Targeter.new(settings: Settings) -> Targeter<Id> fails BadSetting {
+  claim if succeeds { result.target() is none and result.press() is none }
+
   settings.check()
   Targeter { settings, latest: Scene.empty() }
 }
@@ -80,6 +83,9 @@ pub fn Targeter.target(self) -> Target<Id>? {
 
 // Returns the marker to draw, and records that the player has seen it.
 pub fn Targeter.display(edit self) -> Marker<Id>? {
+  claim result?.target == @target() and @target() == (old self).target()
+  claim @press() == result?.target.id
+
   @displayed = @current
   current = try @current
   Marker {
@@ -95,6 +101,11 @@ pub fn Targeter.press(self) -> Id? { @displayed?.id }
 
 // Locks the target that a press acts on, if there is one.
 pub fn Targeter.lock(edit self) -> Change<Id>? {
+  claim reports(result, (old self).target(), @target())
+  claim @press() == (old self).press()
+  claim if @press() is none { result is none } else { @locked_id() == @press() }
+  claim if result is some(change) { change.reason is :locked }
+
   before = @target()
   choice = try @displayed
   if @locked_id() == choice.id { return none }
@@ -105,6 +116,11 @@ pub fn Targeter.lock(edit self) -> Change<Id>? {
 
 // Ends the lock. Its target stays as the suggestion, so the marker doesn't jump.
 pub fn Targeter.release(edit self) -> Change<Id>? {
+  claim reports(result, (old self).target(), @target())
+  claim @press() == (old self).press()
+  claim @locked_id() is none and @target()?.id == (old self).target()?.id
+  claim if result is some(change) { change.reason is :released }
+
   if not @is_locked { return none }
   before = @target()
   @is_locked = false
@@ -114,6 +130,11 @@ pub fn Targeter.release(edit self) -> Change<Id>? {
 
 // Locks the target that a press acts on, or releases it if it's locked already.
 pub fn Targeter.toggle_lock(edit self) -> Change<Id>? {
+  claim reports(result, (old self).target(), @target())
+  claim @press() == (old self).press()
+  claim (result is none) == (@press() is none)
+  claim if result is not none { @target()?.id == @press() }
+
   pressed = try @press()
   if @locked_id() == pressed { @release() } else { @lock() }
 }
@@ -121,6 +142,12 @@ pub fn Targeter.toggle_lock(edit self) -> Change<Id>? {
 // Locks the candidate that lies in a direction on the screen from the marker, or from the aim if
 // there's no marker. If nothing lies that way, nothing changes.
 pub fn Targeter.flick(edit self, direction: Point) -> Change<Id>? {
+  claim reports(result, (old self).target(), @target())
+  claim @press() == (old self).press()
+  claim if result is some(change) {
+    change.reason is :flicked and @locked_id() is some(id) and @latest.can_select(id)
+  }
+
   before = @target()
   origin = @anchor()?.position else @latest.aim
   choice = try flicks.choose(@latest, origin, direction, @settings.flick_degrees)
@@ -133,6 +160,12 @@ pub fn Targeter.flick(edit self, direction: Point) -> Change<Id>? {
 // had its turn. A round of turns outlasts a lost target, and any other change by the player ends
 // it.
 pub fn Targeter.cycle(edit self) -> Change<Id>? {
+  claim reports(result, (old self).target(), @target())
+  claim @press() == (old self).press()
+  claim if result is some(change) {
+    change.reason is :cycled and @locked_id() is some(id) and @latest.can_select(id)
+  }
+
   before = @target()
   choice = try @cycling.next(@latest, @anchor())
   @lock_onto(Track.start(@latest, choice))
@@ -141,6 +174,44 @@ pub fn Targeter.cycle(edit self) -> Change<Id>? {
 
 // Takes in a frame. One that's refused changes nothing.
 pub fn Targeter.update(edit self, frame: Frame<Id>) -> Change<Id>? fails BadFrame {
+  claim if succeeds {
+    reports(result, (old self).target(), @target())
+  } else {
+    identical(self, old self)
+  }
+
+  // A press acts on what it did before, unless that's gone, and then it acts on nothing.
+  claim if succeeds {
+    @press()
+      == if (old @displayed) is some(seen) and seen.survives(frame, @settings) {
+        some(seen.id)
+      } else {
+        none
+      }
+  }
+
+  // A lock lasts exactly as long as its target does, and no frame makes a new one.
+  claim if succeeds {
+    @locked_id()
+      == if (old @current) is some(held) and held.survives(frame, @settings) {
+        (old self).locked_id()
+      } else {
+        none
+      }
+  }
+
+  // A suggestion that's still there gives way only to a rival.
+  claim if succeeds and (old @current) is some(held) and held.survives(frame, @settings) {
+    @target()?.id == held.id or result?.reason == :outscored
+  }
+
+  // Nobody is left facing, or about to use, something that the game has removed.
+  claim if succeeds and @target() is some(target) {
+    frame.candidates.any(each => each.id == target.id)
+  }
+
+  claim if succeeds and @press() is some(id) { frame.candidates.any(each => each.id == id) }
+
   before = @target()
   @latest = Scene.of_frame(frame, @settings)
   if @displayed is some(displayed) {
@@ -204,4 +275,17 @@ fn Targeter.locked_id(self) -> Id? {
 fn Targeter.change_from(self, before: Target<Id>?, reason: Reason) -> Change<Id>? {
   after = @target()
   if after == before { none } else { Change { from: before, to: after, reason } }
+}
+
+// Whether a call's result tells its caller exactly what became of the target.
+spec fn reports<Id: Key + Copy + Owned>(
+  change: Change<Id>?,
+  before: Target<Id>?,
+  after: Target<Id>?,
+) -> Bool {
+  if change is some(told) {
+    told.from == before and told.to == after and before != after
+  } else {
+    before == after
+  }
 }

@@ -1,5 +1,6 @@
 // Follows one candidate from frame to frame, and decides when it's lost.
-import ./scene { Point, Scene }
+import ./scene { Frame, Point, Scene }
+import ./settings { Settings }
 
 pub data Track<Id: Key + Copy + Owned> {
   id: Id,
@@ -35,4 +36,20 @@ pub fn Track.follow(self, scene: Scene<Id>, elapsed: Duration, grace: Duration) 
 pub fn Track.grace_left(self, grace: Duration) -> F64 {
   hidden_for = @hidden_for else return 1.0
   1.0 - hidden_for.float_seconds() / grace.float_seconds()
+}
+
+// Whether the candidate is still there after a frame. This is worded from the frame itself, and
+// says nothing of priorities, scores or other candidates.
+pub spec fn Track.survives(self, frame: Frame<Id>, settings: Settings) -> Bool {
+  is_in_grace = if @hidden_for is some(time) {
+    time + frame.elapsed < settings.grace
+  } else {
+    settings.grace > 0s
+  }
+
+  any candidate in frame.candidates {
+    candidate.id == @id
+      and candidate.is_near_enough_to_keep(settings)
+      and (is_in_grace or candidate.shows_in(frame))
+  }
 }
