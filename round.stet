@@ -7,6 +7,9 @@ import ./track { Track }
 
 // The candidates that have had a turn, with the most recent last.
 pub type Round<Id: Key + Copy + Owned> { visited: List<Id> }
+  claim every i in 0..@visited.size {
+    every j in 0..i { @visited[i] != @visited[j] }
+  }
 
 pub fn Round.new() -> Round<Id> { Round { visited: [] } }
 
@@ -14,6 +17,11 @@ pub fn Round.new() -> Round<Id> { Round { visited: [] } }
 // starting with `start` and sweeping right from it, or with the best if there's no start. After
 // those comes the one that has waited longest.
 pub fn Round.next(self, scene: Scene<Id>, start: Track<Id>?) -> Id? {
+  claim if result is some(id) { scene.can_select(id) }
+  claim every waiting: Id {
+    if scene.can_select(waiting) { result is some(id) and not @owes_turn(waiting, id) }
+  }
+
   visited = Set.of(@visited)
   newcomer = if start is some(from) {
     scene.cheapest((id, sighting) => {
@@ -38,8 +46,30 @@ fn sweep_order(start: Point, position: Point) -> (Bool, F64, F64) {
 
 // Records the turn that `next` chose.
 pub fn Round.visit(edit self, id: Id) {
+  claim @ends_with(id)
+
+  // A turn that's owed stays owed until it's taken, as long as nothing jumps the queue.
+  claim every waiting: Id, served: Id {
+    if (old self).owes_turn(waiting, served)
+        and id != waiting
+        and not (old self).owes_turn(waiting, id) {
+      @owes_turn(waiting, served)
+    }
+  }
+
   // Any that had waited longer were passed over as unselectable. Forgetting them keeps the list
   // short, and puts them first if they return.
   if @visited.find(id) is some(index) { @visited.remove_range(0, index + 1) }
   @visited.push(id)
+}
+
+// The rest is for claims.
+
+pub spec fn Round.ends_with(self, id: Id) -> Bool { @visited.last() == id }
+
+// Whether `served` has had a turn, and `waiting` hasn't had one since.
+pub spec fn Round.owes_turn(self, waiting: Id, served: Id) -> Bool {
+  any i in 0..@visited.size {
+    @visited[i] == served and every later in i..@visited.size { @visited[later] != waiting }
+  }
 }

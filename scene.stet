@@ -133,6 +133,11 @@ pub fn Scene.cheapest<Id: Key + Copy + Owned, Cost: Ordered + Plain>(
   self,
   cost_of: pure fn(Id, Sighting) -> Cost?,
 ) -> Id? {
+  claim if result is some(id) { @can_select(id) and cost_of(id, @sightings[id]) is not none }
+  claim every id, sighting in @sightings {
+    if sighting.is_selectable() and cost_of(id, sighting) is not none { result is not none }
+  }
+
   var best: (Id, Cost)? = none
   for id, sighting in @sightings {
     if not sighting.is_selectable() { continue }
@@ -155,6 +160,12 @@ pub spec fn Candidate.shows_in(self, frame: Frame<Id>) -> Bool {
 
 pub spec fn Candidate.is_near_enough_to_keep(self, settings: Settings) -> Bool {
   @distance <= settings.range * (1.0 + settings.range_slack)
+}
+
+pub spec fn Frame.offers(self, id: Id, settings: Settings) -> Bool {
+  any candidate in @candidates {
+    candidate.id == id and candidate.shows_in(self) and candidate.distance <= settings.range
+  }
 }
 
 // Whether there's a true sighting of each candidate, and of nothing else.

@@ -54,7 +54,7 @@ pub type Reason =
 
 // One player's choice of target.
 pub type Targeter<Id: Key + Copy + Owned> {
-  settings: Settings,
+  pub readonly settings: Settings,
   latest: Scene<Id>,
   current: Track<Id>? = none,
   is_locked: Bool = false,
@@ -63,7 +63,7 @@ pub type Targeter<Id: Key + Copy + Owned> {
   // What the player last saw, until it's lost. The target may have moved on since.
   displayed: Track<Id>? = none,
 }
-  claim if @is_locked { @current is not none }
+  claim if @is_locked { @current is some(held) and @cycling.ends_with(held.id) }
 
 pub fn Targeter.new(settings: Settings) -> Targeter<Id> fails BadSetting {
   claim if succeeds { result.target() is none and result.press() is none }
@@ -106,12 +106,9 @@ pub fn Targeter.lock(edit self) -> Change<Id>? {
   claim if @press() is none { result is none } else { @locked_id() == @press() }
   claim if result is some(change) { change.reason is :locked }
 
-  before = @target()
   choice = try @displayed
   if @locked_id() == choice.id { return none }
-  @cycling = Round.new()
-  @lock_onto(choice)
-  @change_from(before, :locked)
+  @lock_onto(choice, :locked)
 }
 
 // Ends the lock. Its target stays as the suggestion, so the marker doesn't jump.
@@ -145,15 +142,12 @@ pub fn Targeter.flick(edit self, direction: Point) -> Change<Id>? {
   claim reports(result, (old self).target(), @target())
   claim @press() == (old self).press()
   claim if result is some(change) {
-    change.reason is :flicked and @locked_id() is some(id) and @latest.can_select(id)
+    change.reason is :flicked and @locked_id() is some(id) and @can_select(id)
   }
 
-  before = @target()
   origin = @anchor()?.position else @latest.aim
   choice = try flicks.choose(@latest, origin, direction, @settings.flick_degrees)
-  @cycling = Round.new()
-  @lock_onto(Track.start(@latest, choice))
-  @change_from(before, :flicked)
+  @lock_onto(Track.start(@latest, choice), :flicked)
 }
 
 // Locks the next candidate in turn. With no lock, that's the displayed suggestion, unless it has
@@ -163,13 +157,16 @@ pub fn Targeter.cycle(edit self) -> Change<Id>? {
   claim reports(result, (old self).target(), @target())
   claim @press() == (old self).press()
   claim if result is some(change) {
-    change.reason is :cycled and @locked_id() is some(id) and @latest.can_select(id)
+    change.reason is :cycled and @locked_id() is some(id) and @can_select(id)
   }
 
-  before = @target()
+  // It moves whenever there's somewhere to go.
+  claim every id: Id {
+    if @can_select(id) and (old self).locked_id() != id { result is not none }
+  }
+
   choice = try @cycling.next(@latest, @anchor())
-  @lock_onto(Track.start(@latest, choice))
-  @change_from(before, :cycled)
+  @lock_onto(Track.start(@latest, choice), :cycled)
 }
 
 // Takes in a frame. One that's refused changes nothing.
@@ -203,6 +200,10 @@ pub fn Targeter.update(edit self, frame: Frame<Id>) -> Change<Id>? fails BadFram
   // A suggestion that's still there gives way only to a rival.
   claim if succeeds and (old @current) is some(held) and held.survives(frame, @settings) {
     @target()?.id == held.id or result?.reason == :outscored
+  }
+
+  claim if succeeds {
+    every id: Id { @can_select(id) == frame.offers(id, @settings) }
   }
 
   // Nobody is left facing, or about to use, something that the game has removed.
@@ -255,11 +256,14 @@ fn Targeter.suggest(edit self, choice: Id?) {
   if choice is none { @cycling = Round.new() }
 }
 
-fn Targeter.lock_onto(edit self, take choice: Track<Id>) {
+fn Targeter.lock_onto(edit self, take choice: Track<Id>, reason: Reason) -> Change<Id>? {
+  before = @target()
+  if reason is not :cycled { @cycling = Round.new() }
   @cycling.visit(choice.id)
   @current = choice
   @is_locked = true
   @rivals = Rivals.new()
+  @change_from(before, reason)
 }
 
 // Returns where the player believes that the marker is. They know of a lock as soon as they make
@@ -275,6 +279,16 @@ fn Targeter.locked_id(self) -> Id? {
 fn Targeter.change_from(self, before: Target<Id>?, reason: Reason) -> Change<Id>? {
   after = @target()
   if after == before { none } else { Change { from: before, to: after, reason } }
+}
+
+// The rest is for claims.
+
+// Whether the latest frame has this candidate in view and in range.
+pub spec fn Targeter.can_select(self, id: Id) -> Bool { @latest.can_select(id) }
+
+// Whether cycling owes `waiting` a turn before it gives `served` another.
+pub spec fn Targeter.owes_turn(self, waiting: Id, served: Id) -> Bool {
+  @cycling.owes_turn(waiting, served)
 }
 
 // Whether a call's result tells its caller exactly what became of the target.
