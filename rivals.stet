@@ -17,9 +17,21 @@ pub fn Rivals.advance(
   elapsed: Duration,
   settings: Settings,
 ) -> Id? {
+  proved require scene.sightings.has(suggestion)
+
+  // Nothing that's only about as good ever wins.
+  claim if result is some(winner) {
+    scene.can_select(winner)
+      and scene.sightings[winner].score > scene.sightings[suggestion].score + settings.switch_margin
+  }
+
   score_to_beat = scene.sightings[suggestion].score + settings.switch_margin
   var leads = Map<Id, Duration>()
   for id, sighting in scene.sightings {
+    invariant every leader, _ in leads {
+      scene.sightings.get(leader) is some(seen) and seen.score > score_to_beat
+    }
+
     if sighting.is_selectable() and sighting.score > score_to_beat {
       leads[id] = if @leads.get(id) is some(lead) { lead + elapsed } else { 0s }
     }

@@ -72,6 +72,7 @@ pub data Scene<Id: Key + Copy + Owned> { aim: Point, sightings: Map<Id, Sighting
 pub fn Scene.empty() -> Scene<Id> { Scene { aim: Vec2.zero(), sightings: Map() } }
 
 pub fn Scene.of_frame(frame: Frame<Id>, settings: Settings) -> Scene<Id> fails BadFrame {
+  claim succeeds == frame.is_valid()
   claim if succeeds {
     describes(result.sightings, frame.candidates, frame, settings)
   }
@@ -85,6 +86,7 @@ pub fn Scene.of_frame(frame: Frame<Id>, settings: Settings) -> Scene<Id> fails B
   sightings.reserve(frame.candidates.size)
   for index, candidate in frame.candidates {
     invariant describes(sightings, frame.candidates[..index], frame, settings)
+    invariant are_valid(frame.candidates[..index])
 
     if not candidate.position.is_finite() { fail :bad_position(index) }
     if not is_length(candidate.distance) { fail :bad_distance(index) }
@@ -153,6 +155,25 @@ pub fn Scene.cheapest<Id: Key + Copy + Owned, Cost: Ordered + Plain>(
 pub fn Scene.best(self) -> Id? { @cheapest((_, sighting) => some(-sighting.score)) }
 
 // The rest is for claims.
+
+pub spec fn Frame.is_valid(self) -> Bool {
+  @elapsed >= 0s
+    and @screen.is_finite()
+    and @screen.x >= 0.0
+    and @screen.y >= 0.0
+    and (@aim else @screen.scale(0.5)).is_finite()
+    and are_valid(@candidates)
+}
+
+spec fn are_valid<Id: Key + Copy + Owned>(candidates: [Candidate<Id>]) -> Bool {
+  every index, candidate in candidates {
+    candidate.position.is_finite()
+      and candidate.priority.is_finite()
+      and candidate.distance.is_finite()
+      and candidate.distance >= 0.0
+      and every earlier in 0..index { candidates[earlier].id != candidate.id }
+  }
+}
 
 pub spec fn Candidate.shows_in(self, frame: Frame<Id>) -> Bool {
   @is_visible and 0.0 <= @position.x < frame.screen.x and 0.0 <= @position.y < frame.screen.y

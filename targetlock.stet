@@ -2,6 +2,8 @@
 
 pub module
 
+must only panic explicitly
+
 import ./flicks
 import ./rivals { Rivals }
 import ./round { Round }
@@ -145,6 +147,13 @@ pub fn Targeter.flick(edit self, direction: Point) -> Change<Id>? {
     change.reason is :flicked and @locked_id() is some(id) and @can_select(id)
   }
 
+  // It never goes backward.
+  claim if result is not none {
+    @current is some(held)
+      and direction.normalize() is some(heading)
+      and (held.position - ((old self).anchor()?.position else @latest.aim)).dot(heading) > 0.0
+  }
+
   origin = @anchor()?.position else @latest.aim
   choice = try flicks.choose(@latest, origin, direction, @settings.flick_degrees)
   @lock_onto(Track.start(@latest, choice), :flicked)
@@ -171,6 +180,7 @@ pub fn Targeter.cycle(edit self) -> Change<Id>? {
 
 // Takes in a frame. One that's refused changes nothing.
 pub fn Targeter.update(edit self, frame: Frame<Id>) -> Change<Id>? fails BadFrame {
+  claim succeeds == frame.is_valid()
   claim if succeeds {
     reports(result, (old self).target(), @target())
   } else {
@@ -248,6 +258,8 @@ fn Targeter.advance(edit self, elapsed: Duration) -> Reason {
 }
 
 fn Targeter.suggest(edit self, choice: Id?) {
+  proved require if choice is some(id) { @can_select(id) }
+
   @current = choice.map(id => Track.start(@latest, id))
   @is_locked = false
   @rivals = Rivals.new()

@@ -18,10 +18,17 @@ pub fn Followed.track(self) -> Track<Id>? {
 
 // Starts to follow one of the scene's selectable candidates.
 pub fn Track.start(scene: Scene<Id>, id: Id) -> Track<Id> {
+  proved require scene.can_select(id)
+
   Track { id, position: scene.sightings[id].position }
 }
 
 pub fn Track.follow(self, scene: Scene<Id>, elapsed: Duration, grace: Duration) -> Followed<Id> {
+  // Coming back into view renews the whole grace.
+  claim if result is :kept(track) {
+    (track.hidden_for is none) == scene.sightings[@id].is_in_view
+  }
+
   sighting = scene.sightings.get(@id) else return :lost(:removed)
   if not sighting.is_in_slack { return :lost(:out_of_range) }
   if sighting.is_in_view { return :kept(Track { id: @id, position: sighting.position }) }
