@@ -14,3 +14,14 @@ SPEC.md leaves these open. Each is followed by what the package does today.
 5. The suggestion doesn't flicker between things that are about as good.
 6. A flick never takes me against the direction that I flicked in, or to something that I can't see.
 7. Whenever the target or its marker's state changes, the game is told why.
+
+## Other rules that a player would notice
+- A lost lock doesn't pass to another candidate. The best that's left is only suggested.
+- A suggestion gets the same grace as a lock, but a rival can still take it while it's hidden.
+- The grace and a rival's lead are timed from the first frame that shows them, so one slow frame can't use up either.
+- An id that was lost and comes back can't be pressed until it has been displayed again.
+- A flick starts from the lock, or else from the displayed suggestion, or else from the aim. It goes by the latest frame's positions, and ignores scores.
+- In cycling, a newcomer gets its turn before anything gets a second. One that's hidden is passed over until it's back.
+- If the lock is lost partway through a round, cycling skips a suggestion that has had its turn.
+- A round also ends when there's no target left at all.
+- A tie goes to the candidate that's earlier in the frame's list.

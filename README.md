@@ -1,3 +1,105 @@
 # targetlock
 
-A Stet package that chooses which nearby thing a player means to face or use.
+A Stet package that chooses which nearby thing a player means to face or use. On each frame, your game lists the candidates. The package suggests the best one without flickering, holds a lock through brief obstruction, and switches by flicks and cycling. It tells you the target, how to draw its marker, and the reason for every change. It uses no clock, input device or other port.
+
+## Getting started
+Add the package to your project, where DIR is this folder:
+
+    stet add DIR local/targetlock
+
+```stet
+import local/targetlock { Candidate, Frame, Settings, Stick, Targeter }
+import vectors { vec2 }
+
+fn main() {
+  // An id can be an Int, a Text, a handle or anything else that can be a Map's key.
+  var targeter = Targeter<Text>.new(Settings { range: 10.0 }), stick = Stick.new()
+
+  // This stands in for your game loop. The player flicks right, and then presses the button.
+  for (tilt, is_pressed) in [(0.0, false), (1.0, false), (0.0, true)] {
+    // 1. Say what's there.
+    frame = Frame {
+      elapsed: 16ms,
+      screen: vec2(800.0, 600.0),
+      candidates: [
+        Candidate { id: "door", position: vec2(390.0, 300.0), distance: 3.0 },
+        Candidate { id: "guard", position: vec2(600.0, 320.0), distance: 7.0, priority: 0.2 },
+      ],
+    }
+
+    if targeter.update(frame) is some(change) { Console.print("{change.reason}") }
+
+    // 2. Handle the button, and then the stick.
+    if is_pressed and targeter.press() is some(id) { Console.print("use the {id}") }
+    if stick.read(vec2(tilt, 0.0), frame.elapsed) is some(direction) {
+      if targeter.flick(direction) is some(change) { Console.print("{change.reason}") }
+    }
+
+    // 3. Draw the marker.
+    if targeter.display() is some(marker) { Console.print("marker on the {marker.target.id}") }
+  }
+}
+```
+It prints:
+
+    found
+    marker on the door
+    flicked
+    marker on the guard
+    use the guard
+    marker on the guard
+
+demo/main.stet plays a longer scene, with a moving crowd and a pillar. To see it, run `stet build demo/main.stet -o tmp/demo && tmp/demo`.
+
+## Calls
+| Call | What it does |
+|-|-|
+| `update(frame)` | Takes in the candidates. It fails, and changes nothing, if an id is repeated, a number isn't finite, or a distance, a size or the elapsed time is negative. |
+| `display()` | Returns the `Marker` to draw: its target, position and opacity. Call it only when you do draw, since it records what the player saw. |
+| `press()` | Returns the id that was last displayed, or none if that has been lost since. |
+| `lock()`, `release()`, `toggle_lock()` | Lock what `press` returns, or end the lock. A released target stays as the suggestion. |
+| `flick(direction)` | Locks the nearest candidate in that direction from the marker, favoring those in line. If there's none, nothing changes. |
+| `cycle()` | Locks the suggestion, and after that each other candidate in turn, from left to right. Later rounds keep the same order. |
+| `target()` | Returns the current `Target`: its `id`, `is_locked` and `is_obstructed`. |
+| `Stick.read(tilt, elapsed)` | Turns analog readings into flicks. It ignores slow pushes, wobble and a stick that springs past the middle. `StickSettings` tunes it. |
+
+A call that changes the target or its state returns a `Change`, with `from`, `to` and a `reason`: `found`, `outscored`, `obstructed`, `revealed`, `lost(removed)`, `lost(out_of_range)`, `lost(hidden_too_long)`, `locked`, `released`, `flicked` or `cycled`.
+
+- **Positions** start at the screen's top left corner, with y downward. Flicks use the same axes, so negate your stick's y if up is positive.
+- **Keep a hidden thing in the list,** with `is_visible: false`. One that's off the screen counts as hidden too. One that's left out is lost at once.
+- **Only what's in view and in range is selectable.** A target that's hidden, or a little out of range, is only held.
+
+## Settings
+A candidate's score is its `priority`, less a cost for being away from the aim and another for its distance. The aim is the middle of the screen, unless the frame gives one.
+
+| Setting | Default | Meaning |
+|-|-|-|
+| `range` | required | How near a candidate has to be, in your units. |
+| `range_slack` | 0.25 | How far past the range a target is kept, as a fraction of it. |
+| `grace` | 750ms | A target is lost once it has been hidden for this long. |
+| `aim_weight` | 1 | The cost of being half of the screen's diagonal from the aim. |
+| `distance_weight` | 0.5 | The cost of being at the edge of the range. |
+| `switch_margin` | 0.1 | To take the suggestion, a rival has to lead by more than this… |
+| `switch_delay` | 150ms | …on every frame for this long. |
+| `flick_degrees` | 60 | How far to either side of a flick a candidate may lie. |
+
+An update takes time in proportion to the crowd. bench/main.stet measured about 0.04 ms for 1,000 candidates and 4 ms for 100,000.
+
+## What's proved
+The proofs are checked with Int ids. Here a target is *gone* when a frame leaves it out, has it past the range and its slack, or has it hidden with its grace used up.
+- A press acts on what was last displayed until that's gone, and then on nothing. `lock` and `toggle_lock` go to no other target.
+- A frame ends a lock exactly when its target is gone, whatever the scores are, and never starts or moves one.
+- Cycling doesn't come back to a target while another that has been selectable all along is waiting for its turn, whatever frames come between (proved.stet). It moves whenever anything else is selectable.
+- Flicks and cycling only go to what's selectable, and a flick only goes forward along its direction.
+- A call returns a `Change` exactly when the target or its state changed, with the right `from` and `to`.
+- Exactly the bad frames are refused, and they change nothing.
+
+## What's only tested
+- Counting how long a target has been hidden, and how long a rival has led.
+- The scores, which candidate is suggested, and that the suggestion is steady.
+- The positions that a flick goes by, where it starts, and which candidate it picks.
+- The order of turns within a round.
+- The reason that's given for a change, and the marker's position and opacity.
+- `Stick`, and the checks on settings.
+
+tests/ has examples of each rule, and random games in a moving crowd that a separate referee checks.
