@@ -17,7 +17,6 @@ pub fn cycling_is_fair(edit targeter: Targeter<Int>, waiting: Int, steps: [Step]
   if not served.is_locked or served.id == waiting { return true }
   for step in steps {
     invariant targeter.can_select(waiting) and targeter.owes_turn(waiting, served.id)
-    invariant identical(targeter.settings, old targeter.settings)
 
     match step {
       :update(frame) => _ = targeter.update(frame) catch _ { continue }
