@@ -10,6 +10,22 @@ test "a score is the priority, less the costs of being off the aim and far away"
   expect scene.sightings["door"].score == 2.0 - 0.5 - 0.25
 }
 
+test "a score is the same at any resolution, and in any units of distance" {
+  zoom = each(0.25, 1.0, 8.0)
+  range = each(2.0, 10.0, 4000.0)
+  door = at("door", 650.0 * zoom, 300.0 * zoom, distance: range / 2.0, priority: 2.0)
+  zoomed = Frame { ..frame([door]), screen: vec2(800.0, 600.0).scale(zoom) }
+  expect Scene.of_frame(zoomed, Settings { range }).sightings["door"].score == 2.0 - 0.5 - 0.25
+}
+
+test "each weight is the cost of being in the screen's corner, or at the edge of the range" {
+  settings = Settings { range: 40.0, aim_weight: 3.0, distance_weight: 7.0 }
+  candidates = [at("corner", 0.0, 0.0, distance: 0.0), at("edge", 250.0, 600.0, distance: 40.0)]
+  scene = Scene.of_frame(Frame { ..frame(candidates), screen: vec2(500.0, 1200.0) }, settings)
+  expect scene.sightings["corner"].score == -3.0
+  expect scene.sightings["edge"].score == -7.0
+}
+
 test "aim, distance and priority can each decide which is best" {
   expect best_of([at("aside", 600.0), at("ahead", 420.0)]) == "ahead"
   expect best_of([at("far", 400.0, distance: 9.0), at("near", 400.0, distance: 1.0)]) == "near"

@@ -1,4 +1,4 @@
-import targetlock { Marker, Targeter }
+import targetlock { Marker, Settings, Targeter }
 import vectors { vec2 }
 import ../helpers { at, frame, hidden, looking_at, suggested, usual }
 
@@ -17,6 +17,18 @@ test "the marker follows its target, and fades while that's hidden" {
     == Marker { target: suggested("door", true), position: door.position, opacity: 0.75 }
 
   _ = targeter.update(frame([]))
+  expect targeter.display() is none
+}
+
+test "the marker fades over the whole grace, whatever that's set to" {
+  grace = each(250ms, 4s)
+  var targeter = looking_at([door], Settings { ..usual, grace })
+  for opacity in [1.0, 0.75, 0.5, 0.25] {
+    _ = targeter.update(frame([hidden(door)], grace / 4))
+    expect targeter.display()?.opacity == opacity
+  }
+
+  _ = targeter.update(frame([hidden(door)], grace / 4))
   expect targeter.display() is none
 }
 
