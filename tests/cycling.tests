@@ -20,6 +20,18 @@ test "cycling locks the suggestion, and then sweeps right and wraps around" {
   expect cycled(edit targeter, 7) == "cdabcda"
 }
 
+test "a column is swept downward, and what's above the start comes last" {
+  column = [
+    at("5", 400.0, 50.0),
+    at("2", 400.0, 550.0),
+    at("6", 400.0, 200.0),
+    at("1", 400.0, 400.0),
+  ]
+
+  var targeter = looking_at([at("0", 400.0), at("3", 600.0, 0.0), at("4", 100.0)].list() + column)
+  expect cycled(edit targeter, 8) == "01234560"
+}
+
 test "cycling from a lock moves on from it" {
   var targeter = looking_at([a, b, c])
   _ = targeter.lock()
@@ -66,6 +78,23 @@ test "a round outlasts a lost target" {
   _ = targeter.update(frame([a, b, d]))
   expect targeter.display()?.target == suggested("b")
   expect cycled(edit targeter, 4) == "dabd"
+}
+
+test "a round ends when there's no target left at all" {
+  var targeter = looking_at([a, b, c, d])
+  expect cycled(edit targeter, 2) == "bc"
+  _ = targeter.update(frame([]))
+  _ = targeter.update(frame([a, b, c, d]))
+  _ = targeter.display()
+  expect cycled(edit targeter, 4) == "bcda"
+}
+
+test "a round goes on while its target is held, even with nothing to select" {
+  var targeter = looking_at([a, b, c, d])
+  expect cycled(edit targeter, 2) == "bc"
+  _ = targeter.update(frame([hidden(c)]))
+  _ = targeter.update(frame([a, at("b", 600.0), c, d]))
+  expect cycled(edit targeter, 3) == "dab"
 }
 
 test "a flick or a release starts a new round" {

@@ -35,6 +35,19 @@ test "a flick prefers what's near and in line, whatever its score" {
   expect flicked_to([at("askew", 480.0, 380.0), at("in line", 600.0)], right) == "in line"
 }
 
+test "a pixel to the side of a flick costs as much as two along it" {
+  askew = at("askew", 500.0, each(200.0, 400.0))
+  expect flicked_to([askew, at("in line", 699.0)], right) == "in line"
+  expect flicked_to([at("in line", 701.0), askew], right) == "askew"
+}
+
+test "a flick's tie goes to the earlier candidate" {
+  above = at("above", 500.0, 250.0)
+  below = at("below", 500.0, 350.0)
+  expect flicked_to([above, below], right) == "above"
+  expect flicked_to([below, above], right) == "below"
+}
+
 test "a flick reaches only as far to the side as it's set to" {
   expect flicked_to([at("at 59 degrees", 460.0, 400.0)], right) is not none
   expect flicked_to([at("at 61 degrees", 455.0, 400.0)], right) is none
