@@ -1,12 +1,15 @@
 // Plays long random games in a moving crowd, while a referee checks each rule in NOTES.md. The
 // referee keeps its own records, and shares no code with the package.
 import random { Rng }
-import targetlock { Candidate, Change, Frame, Point, Reason, Settings, Target, Targeter }
+import targetlock { Candidate, Change, Frame, Marker, Point, Reason, Settings, Target, Targeter }
 import vectors { vec2 }
 
-const crowd_size = 6
+const crowd_size = 7
 
 type Referee {
+  settings: Settings,
+  screen: Point = vec2(0.0, 0.0),
+  aim: Point = vec2(0.0, 0.0),
   crowd: List<Candidate<Int>> = [],
   now: Duration = 0s,
   hidden_since: Map<Int, Duration> = Map(),
@@ -19,10 +22,15 @@ type Referee {
   waiting: Map<Int, List<Int>> = Map(),
 }
 
-fn is_in_view(member: Candidate<Int>) -> Bool { member.is_visible and member.position.x < 800.0 }
+fn Referee.is_in_view(self, member: Candidate<Int>) -> Bool {
+  place = member.position
+  member.is_visible and min(place.x, place.y) >= 0.0 and place.x < @screen.x and place.y < @screen.y
+}
 
-fn score(member: Candidate<Int>) -> F64 {
-  member.priority - (member.position - vec2(400.0, 300.0)).length() / 500.0 - member.distance / 20.0
+fn Referee.score(self, member: Candidate<Int>) -> F64 {
+  per_pixel = 2.0 * @settings.aim_weight / @screen.length()
+  per_unit = @settings.distance_weight / @settings.range
+  member.priority - per_pixel * (member.position - @aim).length() - per_unit * member.distance
 }
 
 fn Referee.member(self, id: Int) -> Candidate<Int>? {
@@ -30,13 +38,19 @@ fn Referee.member(self, id: Int) -> Candidate<Int>? {
 }
 
 fn Referee.selectable(self) -> List<Candidate<Int>> {
-  @crowd.filter(member => is_in_view(member) and member.distance <= 10.0)
+  @crowd.filter(member => @is_in_view(member) and member.distance <= @settings.range)
 }
 
 fn Referee.loss(self, id: Int) -> targetlock.Loss? {
   member = @member(id) else return :removed
-  if member.distance > 12.5 { return :out_of_range }
-  if @hidden_since.get(id) is some(since) and @now - since >= 750ms { return :hidden_too_long }
+  if member.distance - @settings.range > @settings.range * @settings.range_slack {
+    return :out_of_range
+  }
+
+  if @hidden_since.get(id) is some(since) and @now - since >= @settings.grace {
+    return :hidden_too_long
+  }
+
   none
 }
 
@@ -45,7 +59,7 @@ fn Referee.as_target(self, id: Int, is_locked: Bool) -> Target<Int> {
 }
 
 fn Referee.best_of(self, members: [Candidate<Int>]) -> Target<Int>? {
-  members.max_by(score).map(member => @as_target(member.id, false))
+  members.max_by(member => @score(member)).map(member => @as_target(member.id, false))
 }
 
 // Checks that a call moved the target to `to`, and reported that exactly if it's a change.
@@ -71,8 +85,10 @@ fn Referee.record_turn(edit self, id: Int) {
 
 fn Referee.observe(edit self, frame: Frame<Int>) {
   @crowd = frame.candidates
+  @screen = frame.screen
+  @aim = frame.aim else vec2(@screen.x / 2.0, @screen.y / 2.0)
   @now += frame.elapsed
-  hiding = @crowd.filter(member => not is_in_view(member))
+  hiding = @crowd.filter(member => not @is_in_view(member))
   @hidden_since = Map.of(hiding, member => (member.id, @hidden_since.get(member.id) else @now))
   if @seen is some(id) and @loss(id) is not none { @seen = none }
 
@@ -88,14 +104,30 @@ fn Referee.check_update(edit self, change: Change<Int>?) {
 
   if not before.is_locked {
     holder = @member(before.id) else panic("it isn't lost")
-    leaders = @selectable().filter(member => score(member) > score(holder) + 0.1)
+    margin = @settings.switch_margin
+    leaders = @selectable().filter(member => @score(member) - @score(holder) > margin)
     @leading_since = Map.of(leaders, member => (member.id, @leading_since.get(member.id) else @now))
-    winner = @best_of(leaders.filter(member => @now - @leading_since[member.id] >= 150ms))
+    delay = @settings.switch_delay
+    winner = @best_of(leaders.filter(member => @now - @leading_since[member.id] >= delay))
     if winner is not none { return @expect_move(change, winner, :outscored) }
   }
 
   held = @as_target(before.id, before.is_locked)
   @expect_move(change, held, if held.is_obstructed { :obstructed } else { :revealed })
+}
+
+fn Referee.check_display(edit self, marker: Marker<Int>?) {
+  @seen = @told?.id
+  expect marker?.target == @told
+  drawn = marker else return
+  expect @member(drawn.target.id)?.position == drawn.position
+  expect 0.0 < drawn.opacity <= 1.0
+  if @hidden_since.get(drawn.target.id) is some(since) {
+    time_left = since + @settings.grace - @now
+    expect (drawn.opacity - F64(time_left.ms()) / F64(@settings.grace.ms())).abs() < 1e-12
+  } else {
+    expect drawn.opacity == 1.0
+  }
 }
 
 fn Referee.locked_id(self) -> Int? {
@@ -112,12 +144,12 @@ fn Referee.check_release(edit self, change: Change<Int>?) {
 
 fn Referee.check_flick(edit self, change: Change<Int>?, direction: Point) {
   start = (@locked_id() else @seen).map(id => @member(id) else panic("it isn't lost"))
-  origin = start?.position else vec2(400.0, 300.0)
+  origin = start?.position else @aim
 
-  // The cosine of 60 degrees is a half.
+  cosine = @settings.flick_degrees.to_radians().cos()
   in_cone = @selectable().filter(member => {
     offset = member.position - origin
-    offset.dot(direction) > 0.5 * offset.length() * direction.length()
+    offset.dot(direction) > cosine * offset.length() * direction.length()
   })
 
   expect (change is none) == in_cone.is_empty()
@@ -134,54 +166,81 @@ fn Referee.check_cycle(edit self, change: Change<Int>?) {
   @expect_move(change, @as_target(id, true), :cycled)
 }
 
-// Coordinates come from a coarse grid, so that candidates often line up or coincide.
-fn random_member(edit rng: Rng, id: Int) -> Candidate<Int> {
+fn pick<T: Copy>(edit rng: Rng, choices: [T]) -> T { choices[rng.below(choices.size)] }
+
+// Each setting is sometimes its default, and sometimes the least that it can be.
+fn random_settings(edit rng: Rng) -> Settings {
+  Settings {
+    range: pick(edit rng, [0.5, 10.0, 3000.0]),
+    range_slack: pick(edit rng, [0.0, 0.125, 0.25]),
+    grace: pick(edit rng, [0s, 225ms, 750ms, 2s]),
+    aim_weight: pick(edit rng, [0.0, 1.0, 2.5]),
+    distance_weight: pick(edit rng, [0.0, 0.5, 3.0]),
+    switch_margin: pick(edit rng, [0.0, 0.1, 0.4]),
+    switch_delay: pick(edit rng, [0s, 150ms, 600ms]),
+    flick_degrees: pick(edit rng, [20.0, 60.0, 90.0]),
+  }
+}
+
+const screens = [vec2(800.0, 600.0), vec2(1920.0, 1080.0), vec2(3.0, 8.0)]
+
+// Places come from a coarse grid, so that candidates often line up or coincide. Some are on the
+// screen's edges, and some are past them.
+fn random_place(edit rng: Rng, screen: Point) -> Point {
+  x = pick(edit rng, [-1.0, 0.0, 1.0, 2.0, 2.0, 3.0, 4.0, 4.0, 4.0, 5.0, 6.0, 6.0, 7.0, 8.0])
+  y = pick(edit rng, [-1.0, 0.0, 0.0, 1.0, 1.0, 1.0, 4.0, 4.0, 4.0, 4.0, 7.0, 7.0, 7.0, 8.0])
+  vec2(x, y).times(screen).scale(0.125)
+}
+
+fn random_member(edit rng: Rng, id: Int, screen: Point, range: F64) -> Candidate<Int> {
   Candidate {
     id,
-    position: vec2(F64(rng.below(9)) * 100.0, F64(rng.below(3)) * 250.0),
-    distance: F64(rng.below(15)),
+    position: random_place(edit rng, screen),
+    distance: range * F64(rng.below(23)) / 16.0,
     priority: rng.float() * 0.3,
     is_visible: rng.below(5) > 0,
   }
 }
 
-// Some of the crowd move, some leave and some arrive, and they're listed in a new order.
-fn next_frame(edit rng: Rng, crowd: [Candidate<Int>]) -> Frame<Int> {
+// Some of the crowd move, some leave and some arrive, and they're listed in a new order. Now and
+// then the window is resized.
+fn next_frame(edit rng: Rng, previous: Frame<Int>, range: F64) -> Frame<Int> {
+  screen = if rng.chance(0.02) { pick(edit rng, screens) } else { previous.screen }
+  var aim = previous.aim
+  if rng.chance(0.1) {
+    aim = if rng.chance(0.5) { random_place(edit rng, screen) } else { none }
+  }
+
   var candidates = List<Candidate<Int>>()
   for id in 0..crowd_size {
     roll = rng.below(30)
     if roll < 4 {
-      candidates.push(random_member(edit rng, id))
-    } else if roll > 4 and crowd.first_where(member => member.id == id) is some(member) {
+      candidates.push(random_member(edit rng, id, screen, range))
+    } else if roll > 4
+        and previous.candidates.first_where(member => member.id == id) is some(member) {
       candidates.push(member)
     }
   }
 
   rng.shuffle(edit candidates)
-  Frame { elapsed: 75ms * rng.below(6), screen: vec2(800.0, 600.0), candidates }
+  Frame { elapsed: 75ms * rng.below(6), screen, aim, candidates }
 }
 
 type Move = update | display | lock | release | toggle_lock | flick | cycle
 
 fn play(seed: u64, moves: [Move]) {
-  var rng = random.new(seed), referee = Referee {}
-  var targeter = Targeter<Int>.new(Settings { range: 10.0 })
+  var rng = random.new(seed)
+  settings = random_settings(edit rng)
+  var targeter = Targeter<Int>.new(settings), referee = Referee { settings }
+  var frame = Frame<Int> { elapsed: 0s, screen: pick(edit rng, screens), candidates: [] }
   for _ in 0..300 {
     match moves[rng.below(moves.size)] {
       :update => {
-        frame = next_frame(edit rng, referee.crowd)
+        frame = next_frame(edit rng, frame, settings.range)
         referee.observe(frame)
         referee.check_update(targeter.update(frame))
       }
-      :display => {
-        marker = targeter.display()
-        referee.seen = referee.told?.id
-        expect marker?.target == referee.told
-        if marker is some(drawn) {
-          expect referee.member(drawn.target.id)?.position == drawn.position
-          expect 0.0 < drawn.opacity <= 1.0
-        }
-      }
+      :display => referee.check_display(targeter.display())
       :lock => referee.check_lock(targeter.lock())
       :release => referee.check_release(targeter.release())
       :toggle_lock => if referee.seen is not none and referee.seen == referee.locked_id() {
