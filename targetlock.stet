@@ -175,6 +175,9 @@ pub fn Targeter.cycle(edit self) -> Change<Id>? {
   }
 
   choice = try @cycling.next(@latest, @anchor())
+
+  // Staying put isn't a turn. Counting it as one would forget those that the others have had.
+  if @locked_id() == choice { return none }
   @lock_onto(Track.start(@latest, choice), :cycled)
 }
 

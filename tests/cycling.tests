@@ -116,6 +116,15 @@ test "input that changes nothing doesn't end a round" {
   expect cycled(edit targeter, 2) == "da"
 }
 
+test "cycling while all the others are hidden doesn't forget who has had a turn" {
+  var targeter = looking_at([a, b, c, d])
+  expect cycled(edit targeter, 2) == "bc"
+  _ = targeter.update(frame([hidden(a), hidden(b), c, hidden(d)]))
+  expect cycled(edit targeter, 1) == "."
+  _ = targeter.update(frame([a, at("b", 600.0), c, d]))
+  expect cycled(edit targeter, 3) == "dab"
+}
+
 test "with nothing else to go to, cycling changes nothing" {
   var targeter = looking_at([])
   expect cycled(edit targeter, 1) == "."
