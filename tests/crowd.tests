@@ -20,6 +20,9 @@ type Referee {
   seen: Int? = none,
   // For each one that has had a turn, the others that have been waiting ever since.
   waiting: Map<Int, List<Int>> = Map(),
+  // The number of each one's latest turn in this round, and how many turns there have been.
+  last_turn: Map<Int, Int> = Map(),
+  turns: Int = 0,
 }
 
 fn Referee.is_in_view(self, member: Candidate<Int>) -> Bool {
@@ -72,6 +75,7 @@ fn Referee.expect_move(edit self, change: Change<Int>?, to: Target<Int>?, reason
   expect change == Change { from: @told, to, reason }
   if to?.id != @told?.id or to?.is_locked == true { @leading_since.clear() }
   if reason is :locked | :released | :flicked { @waiting.clear() }
+  if reason is :locked | :released | :flicked or to is none { @last_turn.clear() }
   if reason is :locked | :flicked | :cycled and to is some(target) { @record_turn(target.id) }
   @told = to
 }
@@ -81,6 +85,11 @@ fn Referee.record_turn(edit self, id: Int) {
   if @waiting.get(id) is some(others) { expect others.is_empty() }
   @waiting[id] = @selectable().map(member => member.id)
   for turned in @waiting.keys() { @waiting[turned].retain(other => other != id) }
+
+  // One that was passed over for this turn counts as a newcomer when it's back.
+  if @last_turn.get(id) is some(previous) { @last_turn.retain((_, turn) => turn > previous) }
+  @turns += 1
+  @last_turn[id] = @turns
 }
 
 fn Referee.observe(edit self, frame: Frame<Int>) {
@@ -142,9 +151,18 @@ fn Referee.check_release(edit self, change: Change<Int>?) {
   @expect_move(change, @told.map(target => @as_target(target.id, false)), :released)
 }
 
+// Returns what a flick or a turn of cycling starts from.
+fn Referee.start(self) -> Candidate<Int>? {
+  (@locked_id() else @seen).map(id => @member(id) else panic("it isn't lost"))
+}
+
+fn flick_cost(offset: Point, direction: Point) -> F64 {
+  angle = offset.y.atan2(offset.x) - direction.y.atan2(direction.x)
+  offset.length() * (angle.cos() + 2.0 * angle.sin().abs())
+}
+
 fn Referee.check_flick(edit self, change: Change<Int>?, direction: Point) {
-  start = (@locked_id() else @seen).map(id => @member(id) else panic("it isn't lost"))
-  origin = start?.position else @aim
+  origin = @start()?.position else @aim
 
   cosine = @settings.flick_degrees.to_radians().cos()
   in_cone = @selectable().filter(member => {
@@ -154,8 +172,35 @@ fn Referee.check_flick(edit self, change: Change<Int>?, direction: Point) {
 
   expect (change is none) == in_cone.is_empty()
   id = change?.to?.id else return
-  expect in_cone.any(member => member.id == id)
+  place = @member(id)?.position else panic("it isn't in the crowd")
+  expect in_cone.first_where(member => member.position == place)?.id == id
+
+  // Two places on the grid can cost the same, and then rounding decides between them.
+  cost = flick_cost(place - origin, direction)
+  expect in_cone.all(member => flick_cost(member.position - origin, direction) > cost - 1e-9)
   @expect_move(change, @as_target(id, true), :flicked)
+}
+
+fn Referee.whose_turn(self) -> Int? {
+  newcomers = @selectable().filter(member => not @last_turn.has(member.id))
+  if newcomers.is_empty() {
+    return @selectable().min_by(member => @last_turn[member.id])?.id
+  }
+
+  start = @start() else return @best_of(newcomers)?.id
+  if newcomers.any(member => member.id == start.id) { return start.id }
+
+  in_order = newcomers.sorted_by(member => member.position.y).sorted_by(member => member.position.x)
+  from = start.position
+  onward = in_order.first_where(member => {
+    if member.position.x == from.x {
+      member.position.y >= from.y
+    } else {
+      member.position.x > from.x
+    }
+  })
+
+  onward?.id else in_order[0].id
 }
 
 fn Referee.check_cycle(edit self, change: Change<Int>?) {
@@ -163,6 +208,7 @@ fn Referee.check_cycle(edit self, change: Change<Int>?) {
   expect (change is none) == others.is_empty()
   id = change?.to?.id else return
   expect others.any(member => member.id == id)
+  expect @whose_turn() == id
   @expect_move(change, @as_target(id, true), :cycled)
 }
 
