@@ -1,8 +1,13 @@
+import random
 import vectors { vec2 }
 
 // Returns the indexes of the readings that complete a flick.
-fn flicks_in(tilts: [F64], elapsed: Duration = 20ms) -> List<Int> {
-  var stick = Stick.new(), found = List<Int>()
+fn flicks_in(
+  tilts: [F64],
+  elapsed: Duration = 20ms,
+  settings: StickSettings = StickSettings {},
+) -> List<Int> {
+  var stick = Stick.new(settings), found = List<Int>()
   for index, tilt in tilts {
     if stick.read(vec2(tilt, 0.0), elapsed) is not none { found.push(index) }
   }
@@ -38,6 +43,30 @@ test "a stick that has settled can flick again" {
 
 test "a nudge doesn't get in the way of the next flick" { expect flicks_in([0.5, 0.0, 1.0]) == [2] }
 
+test "rest_tilt says how far the stick has to come back" {
+  settings = StickSettings { rest_tilt: each(0.125, 0.5) }
+  rest = settings.rest_tilt
+  expect flicks_in([1.0, rest, rest, 1.0], 30ms, settings) == [0, 3]
+  expect flicks_in([1.0, rest + 0.01, rest + 0.01, 1.0], 30ms, settings) == [0]
+}
+
+test "flick_tilt says how far a flick has to go" {
+  flick_tilt = each(0.5, 1.0)
+  expect flicks_in([flick_tilt - 0.01, flick_tilt], settings: StickSettings { flick_tilt }) == [1]
+}
+
+test "flick_time says how quick a flick has to be" {
+  settings = StickSettings { flick_time: each(0s, 40ms, 2s) }
+  expect flicks_in([0.5, 1.0], settings.flick_time, settings) == [1]
+  expect flicks_in([0.5, 1.0], settings.flick_time + 1us, settings).is_empty()
+}
+
+test "settle_time says how long the stick has to rest" {
+  settings = StickSettings { settle_time: each(5ms, 2s) }
+  expect flicks_in([1.0, 0.0, 0.0, -1.0], settings.settle_time, settings) == [0, 3]
+  expect flicks_in([1.0, 0.0, 0.0, -1.0], settings.settle_time - 1us, settings) == [0]
+}
+
 test "bad readings and settings are refused" {
   expect flicks_in([0.0 / 0.0]) fails :bad_tilt
   expect flicks_in([0.0], -1ms) fails :negative_elapsed
@@ -45,4 +74,58 @@ test "bad readings and settings are refused" {
   expect Stick.new(StickSettings { rest_tilt: 0.7 }) fails BadSetting { name: "rest_tilt", .. }
   expect Stick.new(StickSettings { flick_time: -1ms }) fails BadSetting { name: "flick_time", .. }
   expect Stick.new(StickSettings { settle_time: -1ms }) fails BadSetting { name: "settle_time", .. }
+}
+
+data Sample { time: Duration, amount: F64 }
+
+// A model that looks at the whole recording, one push at a time. It returns the time of each flick.
+fn flick_times(samples: [Sample], settings: StickSettings) -> List<Duration> {
+  var times = List<Duration>(), is_armed = true
+  for run in samples.chunks_by(sample => sample.amount <= settings.rest_tilt) {
+    start = run[0].time
+    length = run[run.size - 1].time - start
+    if run[0].amount <= settings.rest_tilt {
+      is_armed = is_armed or length >= settings.settle_time
+      continue
+    }
+
+    peak = run.first_where(sample => sample.amount >= settings.flick_tilt)
+    if is_armed and peak is some(sample) and sample.time - start <= settings.flick_time {
+      times.push(sample.time)
+    }
+
+    is_nudge = peak is none and length <= settings.flick_time
+    is_armed = is_armed and is_nudge
+  }
+
+  times
+}
+
+test "a stick agrees with the model, at any settings" (seed: u64) {
+  var rng = random.new(seed)
+  rest_step = rng.below(8)
+  settings = StickSettings {
+    rest_tilt: F64(rest_step) / 8.0,
+    flick_tilt: F64(rng.between(rest_step + 1, 8)) / 8.0,
+    flick_time: 10ms * rng.below(8),
+    settle_time: 10ms * rng.below(8),
+  }
+
+  var stick = Stick.new(settings), samples = List<Sample>(), found = List<Duration>()
+  var time = 0s, step = 0
+  for _ in 0..200 {
+    // The stick mostly drifts, and sometimes jumps. The grid makes it land right on the limits.
+    step = if rng.chance(0.3) { rng.below(9) } else { (step + rng.between(-1, 1)).clamp(0, 8) }
+    amount = F64(step) / 8.0
+    tilt = [vec2(amount, 0.0), vec2(0.0, -amount)][rng.below(2)]
+    elapsed = 10ms * rng.below(4)
+    time += elapsed
+    samples.push(Sample { time, amount })
+    if stick.read(tilt, elapsed) is some(direction) {
+      expect direction == tilt
+      found.push(time)
+    }
+  }
+
+  expect found == flick_times(samples, settings)
 }
