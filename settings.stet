@@ -26,6 +26,8 @@ BadSetting is Shown {
 }
 
 pub fn Settings.check(self) fails BadSetting {
+  claim succeeds == @is_valid()
+
   check_setting("range", @range.is_finite() and @range > 0.0, "finite and over 0")
   check_amount("range_slack", @range_slack)
   check_time("grace", @grace)
@@ -46,4 +48,17 @@ pub fn check_time(name: Str, time: Duration) fails BadSetting {
 
 pub fn check_setting(name: Str, is_valid: Bool, must_be: Str) fails BadSetting {
   if not is_valid { fail BadSetting { name, must_be } }
+}
+
+// The rest is for claims.
+
+pub spec fn Settings.is_valid(self) -> Bool {
+  0.0 < @range < F64.infinity()
+    and 0.0 <= @range_slack < F64.infinity()
+    and 0.0 <= @aim_weight < F64.infinity()
+    and 0.0 <= @distance_weight < F64.infinity()
+    and 0.0 <= @switch_margin < F64.infinity()
+    and 0.0 < @flick_degrees <= 90.0
+    and @grace >= 0s
+    and @switch_delay >= 0s
 }

@@ -32,6 +32,8 @@ type Phase = ready | pushing(Duration) | spent | settling(Duration)
 pub type Stick { settings: StickSettings, phase: Phase = :ready }
 
 pub fn Stick.new(settings: StickSettings = StickSettings {}) -> Stick fails BadSetting {
+  claim succeeds == settings.is_valid()
+
   check_setting("flick_tilt", 0.0 < settings.flick_tilt <= 1.0, "over 0 and at most 1")
   check_setting(
     "rest_tilt",
@@ -46,6 +48,10 @@ pub fn Stick.new(settings: StickSettings = StickSettings {}) -> Stick fails BadS
 // Takes the stick's tilt on each frame, along the screen's axes. It returns the tilt if this
 // reading completes a flick.
 pub fn Stick.read(edit self, tilt: Point, elapsed: Duration) -> Point? fails BadReading {
+  claim succeeds == (tilt.is_finite() and elapsed >= 0s)
+  claim if fails { identical(self, old self) }
+  claim if succeeds and result is some(flick) { identical(flick, tilt) }
+
   if not tilt.is_finite() { fail :bad_tilt }
   if elapsed < 0s { fail :negative_elapsed }
 
@@ -71,5 +77,27 @@ fn Stick.after_push(self, elapsed: Duration) -> Phase {
     :ready => :pushing(0s)
     :pushing(time) if time + elapsed <= @settings.flick_time => :pushing(time + elapsed)
     :pushing(_) | :spent | :settling(_) => :spent
+  }
+}
+
+// The rest is for claims.
+
+pub spec fn StickSettings.is_valid(self) -> Bool {
+  0.0 <= @rest_tilt < @flick_tilt <= 1.0 and @flick_time >= 0s and @settle_time >= 0s
+}
+
+// Whether the stick has these settings, and its phase fits what proved.stet has seen of it.
+pub spec fn Stick.fits(
+  self,
+  settings: StickSettings,
+  is_armed: Bool,
+  rested_for: Duration?,
+  pushed_for: Duration?,
+) -> Bool {
+  identical(@settings, settings) and match @phase {
+    :ready => is_armed and pushed_for is none
+    :pushing(time) => is_armed and pushed_for == time and rested_for is none
+    :spent => not is_armed and rested_for is none
+    :settling(time) => not is_armed and rested_for == time
   }
 }

@@ -68,6 +68,8 @@ pub type Targeter<Id: Key + Copy + Owned> {
   claim if @is_locked { @current is some(held) and @cycling.ends_with(held.id) }
 
 pub fn Targeter.new(settings: Settings) -> Targeter<Id> fails BadSetting {
+  claim succeeds == settings.is_valid()
+  claim if succeeds { identical(result.settings, settings) }
   claim if succeeds { result.target() is none and result.press() is none }
 
   settings.check()
