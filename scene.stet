@@ -75,6 +75,7 @@ pub fn Scene.of_frame(frame: Frame<Id>, settings: Settings) -> Scene<Id> fails B
   claim succeeds == frame.is_valid()
   claim if succeeds {
     describes(result.sightings, frame.candidates, frame, settings)
+      and identical(result.aim, frame.aim_point())
   }
 
   if frame.elapsed < 0s { fail :negative_elapsed }
@@ -140,8 +141,24 @@ pub fn Scene.cheapest<Id: Key + Copy + Owned, Cost: Ordered + Plain>(
     if sighting.is_selectable() and cost_of(id, sighting) is not none { result is not none }
   }
 
+  claim if result is some(id) and cost_of(id, @sightings[id]) is some(lowest) {
+    every other, sighting in @sightings {
+      if sighting.is_selectable() and cost_of(other, sighting) is some(cost) { not (cost < lowest) }
+    }
+  }
+
   var best: (Id, Cost)? = none
   for id, sighting in @sightings {
+    invariant if best is some((leader, lowest)) {
+      @can_select(leader) and identical(cost_of(leader, @sightings[leader]), some(lowest))
+    }
+
+    invariant every other, seen in @sightings {
+      if not _rest.has(other) and seen.is_selectable() and cost_of(other, seen) is some(cost) {
+        best is some((_, lowest)) and not (cost < lowest)
+      }
+    }
+
     if not sighting.is_selectable() { continue }
     cost = cost_of(id, sighting) else continue
     if best is some((_, lowest)) and not (cost < lowest) { continue }
@@ -156,12 +173,14 @@ pub fn Scene.best(self) -> Id? { @cheapest((_, sighting) => some(-sighting.score
 
 // The rest is for claims.
 
+pub spec fn Frame.aim_point(self) -> Point { @aim else @screen.scale(0.5) }
+
 pub spec fn Frame.is_valid(self) -> Bool {
   @elapsed >= 0s
     and @screen.is_finite()
     and @screen.x >= 0.0
     and @screen.y >= 0.0
-    and (@aim else @screen.scale(0.5)).is_finite()
+    and @aim_point().is_finite()
     and are_valid(@candidates)
 }
 
@@ -183,9 +202,32 @@ pub spec fn Candidate.is_near_enough_to_keep(self, settings: Settings) -> Bool {
   @distance <= settings.range * (1.0 + settings.range_slack)
 }
 
+// The score as README.md defines it. Keep this apart from `score`, which it checks.
+pub spec fn Candidate.score_in(self, frame: Frame<Id>, settings: Settings) -> F64 {
+  half_diagonal = frame.screen.length() / 2.0
+  @priority
+    - settings.aim_weight * ((@position - frame.aim_point()).length() / half_diagonal)
+    - settings.distance_weight * (@distance / settings.range)
+}
+
+pub spec fn Candidate.is_offered_in(self, frame: Frame<Id>, settings: Settings) -> Bool {
+  @shows_in(frame) and @distance <= settings.range
+}
+
 pub spec fn Frame.offers(self, id: Id, settings: Settings) -> Bool {
   any candidate in @candidates {
-    candidate.id == id and candidate.shows_in(self) and candidate.distance <= settings.range
+    candidate.id == id and candidate.is_offered_in(self, settings)
+  }
+}
+
+// Whether nothing that can be selected scores higher than this candidate.
+pub spec fn Frame.favors(self, id: Id, settings: Settings) -> Bool {
+  every chosen in @candidates {
+    every other in @candidates {
+      if chosen.id == id and other.is_offered_in(self, settings) {
+        not (other.score_in(self, settings) > chosen.score_in(self, settings))
+      }
+    }
   }
 }
 
@@ -201,6 +243,8 @@ spec fn describes<Id: Key + Copy + Owned>(
   })
     and every candidate in candidates {
       sightings.get(candidate.id) is some(sighting)
+        and identical(sighting.position, candidate.position)
+        and identical(sighting.score, candidate.score_in(frame, settings))
         and sighting.is_in_view == candidate.shows_in(frame)
         and sighting.is_in_range == (candidate.distance <= settings.range)
         and sighting.is_in_slack == candidate.is_near_enough_to_keep(settings)

@@ -221,6 +221,15 @@ pub fn Targeter.update(edit self, frame: Frame<Id>) -> Change<Id>? fails BadFram
     every id: Id { @can_select(id) == frame.offers(id, @settings) }
   }
 
+  // With no target to keep, the best candidate is suggested, if there is one.
+  claim if succeeds and not ((old @current) is some(held) and held.survives(frame, @settings)) {
+    if @target() is some(target) {
+      frame.offers(target.id, @settings) and frame.favors(target.id, @settings)
+    } else {
+      every id: Id { not frame.offers(id, @settings) }
+    }
+  }
+
   // Nobody is left facing, or about to use, something that the game has removed.
   claim if succeeds and @target() is some(target) {
     frame.candidates.any(each => each.id == target.id)
