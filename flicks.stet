@@ -12,6 +12,12 @@ pub fn choose<Id: Key + Copy + Owned>(
   direction: Point,
   degrees: F64,
 ) -> Id? {
+  claim if result is some(id) {
+    is_best(scene, id, origin, direction, degrees)
+  } else {
+    not has_choice(scene, origin, direction, degrees)
+  }
+
   heading = try direction.normalize()
   scene.cheapest((_, sighting) => {
     offset = sighting.position - origin
@@ -20,4 +26,48 @@ pub fn choose<Id: Key + Copy + Owned>(
     is_in_cone = ahead > 0.0 and aside.atan2(ahead) <= degrees.to_radians()
     if is_in_cone { some(ahead + sideways_cost * aside) } else { none }
   })
+}
+
+// The rest is for claims.
+
+// What a flick pays to go this far, or none if that's outside its cone. Keep this apart from
+// `choose`, which it checks.
+spec fn cost(offset: Point, direction: Point, degrees: F64) -> F64? {
+  heading = try direction.normalize()
+  ahead = offset.dot(heading)
+  aside = offset.cross(heading).abs()
+  if ahead > 0.0 and aside.atan2(ahead) <= degrees.to_radians() {
+    ahead + 2.0 * aside
+  } else {
+    none
+  }
+}
+
+// Whether anything that's selectable is in the cone.
+pub spec fn has_choice<Id: Key + Copy + Owned>(
+  scene: Scene<Id>,
+  origin: Point,
+  direction: Point,
+  degrees: F64,
+) -> Bool {
+  any _, sighting in scene.sightings {
+    sighting.is_selectable() and cost(sighting.position - origin, direction, degrees) is not none
+  }
+}
+
+// Whether this candidate is selectable and in the cone, and no other such one costs less.
+pub spec fn is_best<Id: Key + Copy + Owned>(
+  scene: Scene<Id>,
+  id: Id,
+  origin: Point,
+  direction: Point,
+  degrees: F64,
+) -> Bool {
+  scene.can_select(id)
+    and cost(scene.sightings[id].position - origin, direction, degrees) is some(lowest)
+    and every _, other in scene.sightings {
+      if other.is_selectable() and cost(other.position - origin, direction, degrees) is some(paid) {
+        not (paid < lowest)
+      }
+    }
 }

@@ -66,10 +66,20 @@ pub type Targeter<Id: Key + Copy + Owned> {
   displayed: Track<Id>? = none,
 }
   claim if @is_locked { @current is some(held) and @cycling.ends_with(held.id) }
+  claim every pub method {
+    if (old self).is_up_to_date() { @is_up_to_date() }
+  }
+
+  // Only `update` changes what's known of the candidates, and nothing changes the settings.
+  claim every pub method except [update] { identical(@latest, old @latest) }
+  claim every pub method { identical(@settings, old @settings) }
 
 pub fn Targeter.new(settings: Settings) -> Targeter<Id> fails BadSetting {
   claim succeeds == settings.is_valid()
-  claim if succeeds { identical(result.settings, settings) }
+  claim if succeeds {
+    identical(result.settings, settings) and result.is_up_to_date()
+  }
+
   claim if succeeds { result.target() is none and result.press() is none }
 
   settings.check()
@@ -89,6 +99,9 @@ pub fn Targeter.target(self) -> Target<Id>? {
 pub fn Targeter.display(edit self) -> Marker<Id>? {
   claim result?.target == @target() and @target() == (old self).target()
   claim @press() == result?.target.id
+  claim if (old self).is_up_to_date() and result is some(marker) {
+    identical(@position_of(marker.target.id), some(marker.position))
+  }
 
   @displayed = @current
   current = try @current
@@ -156,6 +169,17 @@ pub fn Targeter.flick(edit self, direction: Point) -> Change<Id>? {
       and (held.position - ((old self).anchor()?.position else @latest.aim)).dot(heading) > 0.0
   }
 
+  // It takes the best in its cone, going by where things are in the latest frame.
+  spec start = (old self).flick_origin()
+  claim if (old self).is_up_to_date() {
+    if flicks.has_choice(@latest, start, direction, @settings.flick_degrees) {
+      @locked_id() is some(id)
+        and flicks.is_best(@latest, id, start, direction, @settings.flick_degrees)
+    } else {
+      result is none
+    }
+  }
+
   origin = @anchor()?.position else @latest.aim
   choice = try flicks.choose(@latest, origin, direction, @settings.flick_degrees)
   @lock_onto(Track.start(@latest, choice), :flicked)
@@ -219,6 +243,12 @@ pub fn Targeter.update(edit self, frame: Frame<Id>) -> Change<Id>? fails BadFram
 
   claim if succeeds {
     every id: Id { @can_select(id) == frame.offers(id, @settings) }
+  }
+
+  claim if succeeds {
+    identical(@latest.aim, frame.aim_point()) and every candidate in frame.candidates {
+      identical(@position_of(candidate.id), some(candidate.position))
+    }
   }
 
   // With no target to keep, the best candidate is suggested, if there is one.
@@ -311,6 +341,21 @@ fn Targeter.change_from(self, before: Target<Id>?, reason: Reason) -> Change<Id>
 
 // Whether the latest frame has this candidate in view and in range.
 pub spec fn Targeter.can_select(self, id: Id) -> Bool { @latest.can_select(id) }
+
+spec fn Targeter.position_of(self, id: Id) -> Point? { @latest.sightings.get(id)?.position }
+
+// A flick starts from the lock, or else from what was displayed, or else from the aim.
+spec fn Targeter.flick_origin(self) -> Point {
+  id = (@locked_id() else @press()) else return @latest.aim
+  @position_of(id) else @latest.aim
+}
+
+// Whether the target and what was displayed are both as the latest frame has them. That's so for a
+// new Targeter and after every call, though not partway through an update.
+pub spec fn Targeter.is_up_to_date(self) -> Bool {
+  (if @current is some(held) { held.is_true_to(@latest) })
+    and (if @displayed is some(seen) { seen.is_true_to(@latest) })
+}
 
 // Whether cycling owes `waiting` a turn before it gives `served` another.
 pub spec fn Targeter.owes_turn(self, waiting: Id, served: Id) -> Bool {

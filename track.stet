@@ -45,6 +45,13 @@ pub fn Track.grace_left(self, grace: Duration) -> F64 {
   1.0 - hidden_for.float_seconds() / grace.float_seconds()
 }
 
+// Whether this is where the scene has the candidate, and is hidden just if it's hidden there.
+pub spec fn Track.is_true_to(self, scene: Scene<Id>) -> Bool {
+  scene.sightings.get(@id) is some(sighting)
+    and identical(@position, sighting.position)
+    and (@hidden_for is none) == sighting.is_in_view
+}
+
 // Whether the candidate is still there after a frame. This is worded from the frame itself, and
 // says nothing of priorities, scores or other candidates.
 pub spec fn Track.survives(self, frame: Frame<Id>, settings: Settings) -> Bool {
