@@ -65,6 +65,7 @@ pub type Targeter<Id: Key + Copy + Owned> {
   // What the player last saw, until it's lost. The target may have moved on since.
   displayed: Track<Id>? = none,
 }
+  claim @settings.is_valid()
   claim if @is_locked { @current is some(held) and @cycling.ends_with(held.id) }
   claim every pub method {
     if (old self).is_up_to_date() { @is_up_to_date() }
@@ -148,6 +149,13 @@ pub fn Targeter.toggle_lock(edit self) -> Change<Id>? {
   claim @press() == (old self).press()
   claim (result is none) == (@press() is none)
   claim if result is not none { @target()?.id == @press() }
+  claim if result is some(change) {
+    if (old self).locked_id() == @press() {
+      change.reason is :released and @locked_id() is none
+    } else {
+      change.reason is :locked and @locked_id() == @press()
+    }
+  }
 
   pressed = try @press()
   if @locked_id() == pressed { @release() } else { @lock() }
@@ -234,6 +242,18 @@ pub fn Targeter.update(edit self, frame: Frame<Id>) -> Change<Id>? fails BadFram
       } else {
         none
       }
+  }
+
+  // The reason is true of the frame, and a target is reported as lost exactly when it's gone.
+  claim if succeeds and result is some(change) { change.is_explained_by(frame, @settings) }
+  claim if succeeds and (old @current) is some(held) {
+    (result is some(change) and change.reason is :lost(_)) != held.survives(frame, @settings)
+  }
+
+  claim if succeeds and @target() is some(target) {
+    every candidate in frame.candidates {
+      if candidate.id == target.id { target.is_obstructed != candidate.shows_in(frame) }
+    }
   }
 
   // A suggestion that's still there gives way only to a rival.
@@ -372,5 +392,24 @@ spec fn reports<Id: Key + Copy + Owned>(
     told.from == before and told.to == after and before != after
   } else {
     before == after
+  }
+}
+
+// Whether an update's reason is what really happened. The player's reasons never are.
+spec fn Change.is_explained_by(self, frame: Frame<Id>, settings: Settings) -> Bool {
+  before = @from else return @reason is :found
+  is_same = @to is some(after) and after.id == before.id and after.is_locked == before.is_locked
+  match @reason {
+    :outscored => not before.is_locked and @to is some(rival) and rival.id != before.id
+    :obstructed => is_same and @to?.is_obstructed == true
+    :revealed => is_same and @to?.is_obstructed == false
+    :lost(:removed) => every each in frame.candidates { each.id != before.id }
+    :lost(:out_of_range) => any each in frame.candidates {
+      each.id == before.id and not each.is_near_enough_to_keep(settings)
+    }
+    :lost(:hidden_too_long) => any each in frame.candidates {
+      each.id == before.id and each.is_near_enough_to_keep(settings) and not each.shows_in(frame)
+    }
+    :found | :locked | :released | :flicked | :cycled => false
   }
 }
