@@ -65,6 +65,7 @@ pub fn Round.visit(edit self, id: Id) {
 
 // The rest is for claims.
 
+pub spec fn Round.turns(self) -> [Id] { @visited }
 pub spec fn Round.ends_with(self, id: Id) -> Bool { @visited.last() == id }
 
 // Whether `served` has had a turn, and `waiting` hasn't had one since.

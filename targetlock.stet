@@ -67,6 +67,10 @@ pub type Targeter<Id: Key + Copy + Owned> {
 }
   claim @settings.is_valid()
   claim if @is_locked { @current is some(held) and @cycling.ends_with(held.id) }
+
+  // A round of cycling ends when there's no target left at all.
+  claim if @current is none { @cycling.turns().is_empty() }
+
   claim every pub method {
     if (old self).is_up_to_date() { @is_up_to_date() }
   }
@@ -100,6 +104,7 @@ pub fn Targeter.target(self) -> Target<Id>? {
 pub fn Targeter.display(edit self) -> Marker<Id>? {
   claim result?.target == @target() and @target() == (old self).target()
   claim @press() == result?.target.id
+  claim identical(@cycling, old @cycling)
   claim if (old self).is_up_to_date() and result is some(marker) {
     identical(@position_of(marker.target.id), some(marker.position))
   }
@@ -123,6 +128,8 @@ pub fn Targeter.lock(edit self) -> Change<Id>? {
   claim @press() == (old self).press()
   claim if @press() is none { result is none } else { @locked_id() == @press() }
   claim if result is some(change) { change.reason is :locked }
+  claim if result is none { identical(self, old self) }
+  claim if result is not none { @is_on_first_turn() }
 
   choice = try @displayed
   if @locked_id() == choice.id { return none }
@@ -135,6 +142,8 @@ pub fn Targeter.release(edit self) -> Change<Id>? {
   claim @press() == (old self).press()
   claim @locked_id() is none and @target()?.id == (old self).target()?.id
   claim if result is some(change) { change.reason is :released }
+  claim if result is none { identical(self, old self) }
+  claim if result is not none { @cycling.turns().is_empty() }
 
   if not @is_locked { return none }
   before = @target()
@@ -148,6 +157,7 @@ pub fn Targeter.toggle_lock(edit self) -> Change<Id>? {
   claim reports(result, (old self).target(), @target())
   claim @press() == (old self).press()
   claim (result is none) == (@press() is none)
+  claim if result is none { identical(self, old self) }
   claim if result is not none { @target()?.id == @press() }
   claim if result is some(change) {
     if (old self).locked_id() == @press() {
@@ -169,6 +179,9 @@ pub fn Targeter.flick(edit self, direction: Point) -> Change<Id>? {
   claim if result is some(change) {
     change.reason is :flicked and @locked_id() is some(id) and @can_select(id)
   }
+
+  claim if (old self).is_up_to_date() and result is none { identical(self, old self) }
+  claim if result is not none { @is_on_first_turn() }
 
   // It never goes backward.
   claim if result is not none {
@@ -202,6 +215,8 @@ pub fn Targeter.cycle(edit self) -> Change<Id>? {
   claim if result is some(change) {
     change.reason is :cycled and @locked_id() is some(id) and @can_select(id)
   }
+
+  claim if result is none { identical(self, old self) }
 
   // It moves whenever there's somewhere to go.
   claim every id: Id {
@@ -279,6 +294,9 @@ pub fn Targeter.update(edit self, frame: Frame<Id>) -> Change<Id>? fails BadFram
       every id: Id { not frame.offers(id, @settings) }
     }
   }
+
+  // A round of cycling outlasts anything but having no target.
+  claim if @target() is not none { identical(@cycling, old @cycling) }
 
   // Nobody is left facing, or about to use, something that the game has removed.
   claim if succeeds and @target() is some(target) {
@@ -380,6 +398,11 @@ pub spec fn Targeter.is_up_to_date(self) -> Bool {
 // Whether cycling owes `waiting` a turn before it gives `served` another.
 pub spec fn Targeter.owes_turn(self, waiting: Id, served: Id) -> Bool {
   @cycling.owes_turn(waiting, served)
+}
+
+// Whether a new round of cycling has begun with the lock.
+spec fn Targeter.is_on_first_turn(self) -> Bool {
+  @locked_id() is some(id) and @cycling.turns() == [id]
 }
 
 // Whether a call's result tells its caller exactly what became of the target.
