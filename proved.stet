@@ -1,5 +1,5 @@
 // Rules that span several calls. This file is only here for its proofs, and users can't import it.
-import ./targetlock { Frame, Point, Stick, StickSettings, Targeter }
+import ./targetlock { Frame, Point, Reason, Settings, Stick, StickSettings, Target, Targeter }
 
 pub type Step = update(Frame<Int>) | display | cycle
 
@@ -30,6 +30,115 @@ pub fn cycling_is_fair(edit targeter: Targeter<Int>, waiting: Int, steps: [Step]
   }
 
   true
+}
+
+// Anything that a game can do with a Targeter.
+pub type Call = update(Frame<Int>) | display | input(Input)
+pub type Input = lock | release | toggle_lock | flick(Point) | cycle
+
+fn Input.send_to(self, edit targeter: Targeter<Int>) {
+  _ = match self {
+    :lock => targeter.lock()
+    :release => targeter.release()
+    :toggle_lock => targeter.toggle_lock()
+    :flick(direction) => targeter.flick(direction)
+    :cycle => targeter.cycle()
+  }
+}
+
+// Whether a count is the time from `since` to `now`, which are in microseconds.
+spec fn is_time_since(count: Duration?, since: Int?, now: Int) -> Bool {
+  if count is some(time) { since == now - time.micros() } else { since is none }
+}
+
+// In any game, the lock, the suggestion and the press each hold on to a candidate exactly until
+// it's gone. That's judged from the frames alone, by a clock that the package never sees.
+pub fn a_target_lasts_until_it_is_gone(
+  settings: Settings,
+  watched: Int,
+  calls: [Call],
+) -> ProofOnly<Bool> {
+  claim result
+
+  var targeter = Targeter<Int>.new(settings) catch _ { return proof_only(true) }
+  spec var has_held = true, is_pressable = false
+  spec var now = 0, hidden_since: Int? = none
+  for call in calls {
+    invariant has_held and identical(targeter.settings, settings)
+    invariant (targeter.press() == watched) == is_pressable
+    invariant if targeter.can_select(watched) { hidden_since is none }
+    invariant if is_pressable {
+      is_time_since(targeter.displayed_hidden_for(), hidden_since, now)
+    }
+
+    invariant if targeter.target()?.id == watched {
+      is_time_since(targeter.target_hidden_for(), hidden_since, now)
+    }
+
+    before = targeter.target()
+    match call {
+      :update(frame) => {
+        change = targeter.update(frame) catch _ { continue }
+        spec now += frame.elapsed.micros()
+        spec hidden_since = if frame.shows(watched) { none } else { some(hidden_since else now) }
+        spec is_gone = not frame.has_nearby(watched, settings)
+          or (hidden_since is some(since) and now - since >= settings.grace.micros())
+
+        spec is_pressable = is_pressable and not is_gone
+        spec has_held = has_held
+          and if before?.id == watched {
+            ends_as_it_should(before, targeter.target(), change?.reason, is_gone)
+          }
+      }
+      :display => {
+        marker = targeter.display()
+        spec is_pressable = marker?.target.id == watched
+      }
+      :input(input) => input.send_to(edit targeter)
+    }
+  }
+
+  proof_only(has_held and (targeter.press() == watched) == is_pressable)
+}
+
+// A target that's gone is lost. Any other stays, unless it's a suggestion and is outscored.
+spec fn ends_as_it_should(
+  before: Target<Int>?,
+  after: Target<Int>?,
+  reason: Reason?,
+  is_gone: Bool,
+) -> Bool {
+  match reason {
+    some(:lost(_)) => is_gone and after?.id != before?.id and after?.is_locked != true
+    some(:outscored) => not is_gone and before?.is_locked == false
+    else => not is_gone and after?.id == before?.id and after?.is_locked == before?.is_locked
+  }
+}
+
+// Something that passes in front of my lock for less than the grace doesn't lose it, however that
+// time is cut into frames and whatever else is in them.
+pub fn a_lock_outlasts_a_brief_obstruction(
+  edit targeter: Targeter<Int>,
+  id: Int,
+  frames: [Frame<Int>],
+) {
+  proved require targeter.target() == Target { id, is_locked: true, is_obstructed: false }
+  proved require every frame in frames {
+    frame.is_valid() and frame.has_nearby(id, targeter.settings)
+  }
+
+  proved require frames.sum(frame => frame.elapsed.micros()) < targeter.settings.grace.micros()
+
+  claim succeeds and targeter.target() is some(target) and target.id == id and target.is_locked
+
+  for index, frame in frames {
+    invariant targeter.target() is some(target) and target.id == id and target.is_locked
+    invariant identical(targeter.settings, old targeter.settings)
+    invariant (targeter.target_hidden_for() else 0s).micros()
+      <= frames[..index].sum(each => each.elapsed.micros())
+
+    _ = targeter.update(frame)
+  }
 }
 
 // Returns how long something has been true without a break, counting from the first time that it

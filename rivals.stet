@@ -25,6 +25,8 @@ pub fn Rivals.advance(
       and scene.sightings[winner].score > scene.sightings[suggestion].score + settings.switch_margin
   }
 
+  claim if settings.is_valid() { result != suggestion }
+
   score_to_beat = scene.sightings[suggestion].score + settings.switch_margin
   var leads = Map<Id, Duration>()
   for id, sighting in scene.sightings {

@@ -1,6 +1,6 @@
 // Checks the frame that a game supplies, and scores each of its candidates.
 import vectors { Vec2 }
-import ./settings { Settings }
+import ./settings { Settings, slack_never_shortens_the_range }
 
 // A place or a direction on the screen, whose top left corner is (0, 0).
 pub type Point = Vec2<F64>
@@ -76,6 +76,21 @@ pub fn Scene.of_frame(frame: Frame<Id>, settings: Settings) -> Scene<Id> fails B
   claim if succeeds {
     describes(result.sightings, frame.candidates, frame, settings)
       and identical(result.aim, frame.aim_point())
+  }
+
+  claim if succeeds {
+    every id: Id {
+      result.can_select(id) == frame.offers(id, settings)
+        and (result.sightings.get(id)?.is_in_view == true) == frame.shows(id)
+        and (result.sightings.get(id)?.is_in_slack == true) == frame.has_nearby(id, settings)
+    }
+  }
+
+  // Whatever is near enough to become the target is near enough to stay it.
+  claim if succeeds and settings.is_valid() {
+    every _, sighting in result.sightings { sighting.is_in_slack or not sighting.is_in_range }
+  } by {
+    slack_never_shortens_the_range(settings)
   }
 
   if frame.elapsed < 0s { fail :negative_elapsed }
@@ -169,7 +184,15 @@ pub fn Scene.cheapest<Id: Key + Copy + Owned, Cost: Ordered + Plain>(
 }
 
 // Returns the selectable candidate that has the highest score.
-pub fn Scene.best(self) -> Id? { @cheapest((_, sighting) => some(-sighting.score)) }
+pub fn Scene.best(self) -> Id? {
+  claim if result is some(id) {
+    @can_select(id) and every _, other in @sightings {
+      if other.is_selectable() { not (other.score > @sightings[id].score) }
+    }
+  }
+
+  @cheapest((_, sighting) => some(-sighting.score))
+}
 
 // The rest is for claims.
 
@@ -212,6 +235,16 @@ pub spec fn Candidate.score_in(self, frame: Frame<Id>, settings: Settings) -> F6
 
 pub spec fn Candidate.is_offered_in(self, frame: Frame<Id>, settings: Settings) -> Bool {
   @shows_in(frame) and @distance <= settings.range
+}
+
+pub spec fn Frame.shows(self, id: Id) -> Bool {
+  any candidate in @candidates { candidate.id == id and candidate.shows_in(self) }
+}
+
+pub spec fn Frame.has_nearby(self, id: Id, settings: Settings) -> Bool {
+  any candidate in @candidates {
+    candidate.id == id and candidate.is_near_enough_to_keep(settings)
+  }
 }
 
 pub spec fn Frame.offers(self, id: Id, settings: Settings) -> Bool {

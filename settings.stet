@@ -62,3 +62,9 @@ pub spec fn Settings.is_valid(self) -> Bool {
     and @grace >= 0s
     and @switch_delay >= 0s
 }
+
+pub proof fn slack_never_shortens_the_range(settings: Settings) {
+  claim if settings.is_valid() {
+    settings.range <= settings.range * (1.0 + settings.range_slack)
+  }
+}

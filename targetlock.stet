@@ -271,6 +271,16 @@ pub fn Targeter.update(edit self, frame: Frame<Id>) -> Change<Id>? fails BadFram
     }
   }
 
+  claim if succeeds and @target_hidden_for() is some(time) {
+    @target()?.id == (old self).target()?.id
+      and time == ((old self).target_hidden_for().map(so_far => so_far + frame.elapsed) else 0s)
+      and time < @settings.grace
+  }
+
+  claim if succeeds and result is some(change) and change.reason is :lost(_) {
+    change.to?.id != change.from?.id
+  }
+
   // A suggestion that's still there gives way only to a rival.
   claim if succeeds and (old @current) is some(held) and held.survives(frame, @settings) {
     @target()?.id == held.id or result?.reason == :outscored
@@ -395,6 +405,11 @@ pub spec fn Targeter.is_up_to_date(self) -> Bool {
     and (if @displayed is some(seen) { seen.is_true_to(@latest) })
 }
 
+// The package's own counts of how long the target, and what was displayed, have been hidden.
+// proved.stet shows that they're right.
+pub spec fn Targeter.target_hidden_for(self) -> Duration? { @current?.hidden_for }
+pub spec fn Targeter.displayed_hidden_for(self) -> Duration? { @displayed?.hidden_for }
+
 // Whether cycling owes `waiting` a turn before it gives `served` another.
 pub spec fn Targeter.owes_turn(self, waiting: Id, served: Id) -> Bool {
   @cycling.owes_turn(waiting, served)
@@ -430,9 +445,7 @@ spec fn Change.is_explained_by(self, frame: Frame<Id>, settings: Settings) -> Bo
     :lost(:out_of_range) => any each in frame.candidates {
       each.id == before.id and not each.is_near_enough_to_keep(settings)
     }
-    :lost(:hidden_too_long) => any each in frame.candidates {
-      each.id == before.id and each.is_near_enough_to_keep(settings) and not each.shows_in(frame)
-    }
+    :lost(:hidden_too_long) => frame.has_nearby(before.id, settings) and not frame.shows(before.id)
     :found | :locked | :released | :flicked | :cycled => false
   }
 }
