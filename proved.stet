@@ -141,6 +141,46 @@ pub fn a_lock_outlasts_a_brief_obstruction(
   }
 }
 
+// In any game, a rival takes the suggestion only once it has led by more than the margin on every
+// frame for the whole delay, and the suggestion never outlasts such a lead. So the marker can't
+// flicker: nothing is outscored until it has been the suggestion for at least the delay.
+pub fn the_suggestion_is_steady(settings: Settings, rival: Int, calls: [Call]) -> ProofOnly<Bool> {
+  claim result
+
+  var targeter = Targeter<Int>.new(settings) catch _ { return proof_only(true) }
+  spec delay = settings.switch_delay.micros()
+  spec var is_steady = true
+  spec var now = 0, suggested_since = 0, leading_since: Int? = none
+  for call in calls {
+    invariant is_steady and identical(targeter.settings, settings)
+    invariant is_time_since(targeter.lead_of(rival), leading_since, now)
+    invariant suggested_since <= (leading_since else now) <= now
+
+    spec before = targeter.suggested_id()
+    match call {
+      :update(frame) => {
+        change = targeter.update(frame) catch _ { continue }
+        spec now += frame.elapsed.micros()
+        spec is_ahead = before is some(holder) and frame.puts_ahead(rival, holder, settings)
+        spec leading_since = if is_ahead { some(leading_since else now) } else { none }
+        spec is_due = leading_since is some(since) and now - since >= delay
+        spec has_won = change?.reason == :outscored and targeter.suggested_id() == rival
+        spec is_steady = is_steady
+          and (if has_won { is_due and now - suggested_since >= delay })
+          and (if is_due { targeter.suggested_id() != before })
+      }
+      :display => _ = targeter.display()
+      :input(input) => input.send_to(edit targeter)
+    }
+
+    spec is_new = targeter.suggested_id() != before
+    spec suggested_since = if is_new { now } else { suggested_since }
+    spec leading_since = if is_new { none } else { leading_since }
+  }
+
+  proof_only(is_steady)
+}
+
 // Returns how long something has been true without a break, counting from the first time that it
 // was seen to be.
 fn streak(so_far: Duration?, is_true: Bool, elapsed: Duration) -> Duration? {

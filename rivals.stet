@@ -27,11 +27,32 @@ pub fn Rivals.advance(
 
   claim if settings.is_valid() { result != suggestion }
 
+  // Each lead is timed afresh after a break, and the first to last for the delay wins.
+  claim every id: Id {
+    @lead_of(id)
+      == lengthen((old self).lead_of(id), scene.puts_ahead(id, suggestion, settings), elapsed)
+  }
+
+  claim if result is some(winner) { is_long_enough(@lead_of(winner), settings) }
+  claim every id: Id {
+    if is_long_enough(@lead_of(id), settings) {
+      result is some(winner) and not (scene.sightings[id].score > scene.sightings[winner].score)
+    }
+  }
+
   score_to_beat = scene.sightings[suggestion].score + settings.switch_margin
   var leads = Map<Id, Duration>()
   for id, sighting in scene.sightings {
     invariant every leader, _ in leads {
       scene.sightings.get(leader) is some(seen) and seen.score > score_to_beat
+    }
+
+    invariant every other: Id {
+      leads.get(other) == lengthen(
+        @lead_of(other),
+        scene.puts_ahead(other, suggestion, settings) and not _rest.has(other),
+        elapsed,
+      )
     }
 
     if sighting.is_selectable() and sighting.score > score_to_beat {
@@ -44,4 +65,17 @@ pub fn Rivals.advance(
     lead = try @leads.get(id)
     if lead >= settings.switch_delay { some(-sighting.score) } else { none }
   })
+}
+
+// The rest is for claims.
+
+pub spec fn Rivals.lead_of(self, id: Id) -> Duration? { @leads.get(id) }
+
+// What a lead becomes after one more frame.
+pub spec fn lengthen(lead: Duration?, is_ahead: Bool, elapsed: Duration) -> Duration? {
+  if is_ahead { lead.map(so_far => so_far + elapsed) else 0s } else { none }
+}
+
+pub spec fn is_long_enough(lead: Duration?, settings: Settings) -> Bool {
+  lead is some(time) and time >= settings.switch_delay
 }

@@ -86,6 +86,18 @@ pub fn Scene.of_frame(frame: Frame<Id>, settings: Settings) -> Scene<Id> fails B
     }
   }
 
+  claim if succeeds {
+    every rival: Id, holder: Id {
+      result.puts_ahead(rival, holder, settings) == frame.puts_ahead(rival, holder, settings)
+    }
+  }
+
+  claim if succeeds {
+    every id: Id {
+      if result.favors(id) { frame.favors(id, settings) }
+    }
+  }
+
   // Whatever is near enough to become the target is near enough to stay it.
   claim if succeeds and settings.is_valid() {
     every _, sighting in result.sightings { sighting.is_in_slack or not sighting.is_in_range }
@@ -186,9 +198,9 @@ pub fn Scene.cheapest<Id: Key + Copy + Owned, Cost: Ordered + Plain>(
 // Returns the selectable candidate that has the highest score.
 pub fn Scene.best(self) -> Id? {
   claim if result is some(id) {
-    @can_select(id) and every _, other in @sightings {
-      if other.is_selectable() { not (other.score > @sightings[id].score) }
-    }
+    @favors(id)
+  } else {
+    every id: Id { not @can_select(id) }
   }
 
   @cheapest((_, sighting) => some(-sighting.score))
@@ -251,6 +263,32 @@ pub spec fn Frame.offers(self, id: Id, settings: Settings) -> Bool {
   any candidate in @candidates {
     candidate.id == id and candidate.is_offered_in(self, settings)
   }
+}
+
+// Whether `rival` can be selected, and leads `holder` by more than the margin.
+pub spec fn Frame.puts_ahead(self, rival: Id, holder: Id, settings: Settings) -> Bool {
+  any leader in @candidates {
+    any other in @candidates {
+      leader.id == rival
+        and other.id == holder
+        and leader.is_offered_in(self, settings)
+        and leader.score_in(self, settings)
+          > other.score_in(self, settings) + settings.switch_margin
+    }
+  }
+}
+
+pub spec fn Scene.favors(self, id: Id) -> Bool {
+  @can_select(id) and every _, other in @sightings {
+    if other.is_selectable() { not (other.score > @sightings[id].score) }
+  }
+}
+
+pub spec fn Scene.puts_ahead(self, rival: Id, holder: Id, settings: Settings) -> Bool {
+  @sightings.get(rival) is some(leader)
+    and @sightings.get(holder) is some(other)
+    and leader.is_selectable()
+    and leader.score > other.score + settings.switch_margin
 }
 
 // Whether nothing that can be selected scores higher than this candidate.

@@ -5,7 +5,7 @@ pub module
 must only panic explicitly
 
 import ./flicks
-import ./rivals { Rivals }
+import ./rivals { Rivals, is_long_enough, lengthen }
 import ./round { Round }
 import ./scene { Scene }
 import ./settings as tuning
@@ -67,6 +67,11 @@ pub type Targeter<Id: Key + Copy + Owned> {
 }
   claim @settings.is_valid()
   claim if @is_locked { @current is some(held) and @cycling.ends_with(held.id) }
+
+  // Only a suggestion has rivals.
+  claim if @is_locked or @current is none {
+    every id: Id { @rivals.lead_of(id) is none }
+  }
 
   // A round of cycling ends when there's no target left at all.
   claim if @current is none { @cycling.turns().is_empty() }
@@ -265,12 +270,9 @@ pub fn Targeter.update(edit self, frame: Frame<Id>) -> Change<Id>? fails BadFram
     (result is some(change) and change.reason is :lost(_)) != held.survives(frame, @settings)
   }
 
-  claim if succeeds and @target() is some(target) {
-    every candidate in frame.candidates {
-      if candidate.id == target.id { target.is_obstructed != candidate.shows_in(frame) }
-    }
-  }
+  claim if succeeds and @target() is some(target) { target.is_obstructed != frame.shows(target.id) }
 
+  // The grace is counted from the first hidden frame.
   claim if succeeds and @target_hidden_for() is some(time) {
     @target()?.id == (old self).target()?.id
       and time == ((old self).target_hidden_for().map(so_far => so_far + frame.elapsed) else 0s)
@@ -281,9 +283,16 @@ pub fn Targeter.update(edit self, frame: Frame<Id>) -> Change<Id>? fails BadFram
     change.to?.id != change.from?.id
   }
 
-  // A suggestion that's still there gives way only to a rival.
+  // A suggestion that's still there gives way only to a rival whose lead has lasted.
   claim if succeeds and (old @current) is some(held) and held.survives(frame, @settings) {
     @target()?.id == held.id or result?.reason == :outscored
+  }
+
+  claim if succeeds {
+    every id: Id {
+      is_ahead = (old self).suggested_id() is some(held) and frame.puts_ahead(id, held, @settings)
+      @judged_rival(id, lengthen((old self).lead_of(id), is_ahead, frame.elapsed), result?.reason)
+    }
   }
 
   claim if succeeds {
@@ -317,6 +326,11 @@ pub fn Targeter.update(edit self, frame: Frame<Id>) -> Change<Id>? fails BadFram
 
   before = @target()
   @latest = Scene.of_frame(frame, @settings)
+  prove if @current is some(held) {
+    (held.follow(@latest, frame.elapsed, @settings.grace) is :kept(_))
+      == held.survives(frame, @settings)
+  }
+
   if @displayed is some(displayed) {
     @displayed = displayed.follow(@latest, frame.elapsed, @settings.grace).track()
   }
@@ -327,6 +341,27 @@ pub fn Targeter.update(edit self, frame: Frame<Id>) -> Change<Id>? fails BadFram
 
 // Moves the target on to the latest scene. It returns the reason that applies if that changed it.
 fn Targeter.advance(edit self, elapsed: Duration) -> Reason {
+  spec followed = old @current.map(held => held.follow(@latest, elapsed, @settings.grace))
+
+  claim if @current is some(held) { held.is_true_to(@latest) }
+  claim if @current is not none { identical(@cycling, old @cycling) }
+  claim match followed {
+    none => result is :found and @suggests_the_best()
+    some(:lost(loss)) => result == :lost(loss) and @suggests_the_best()
+    some(:kept(kept)) => @is_locked == old @is_locked
+      and if result is :outscored {
+        not @is_locked and @current is some(rival) and rival.id != kept.id and @can_select(rival.id)
+      } else {
+        identical(@current, some(kept))
+          and if kept.hidden_for is none { result is :revealed } else { result is :obstructed }
+      }
+  }
+
+  claim every id: Id {
+    is_ahead = (old self).suggested_id() is some(held) and @latest.puts_ahead(id, held, @settings)
+    @judged_rival(id, lengthen((old self).lead_of(id), is_ahead, elapsed), result)
+  }
+
   current = @current else {
     @suggest(@latest.best())
     return :found
@@ -390,6 +425,10 @@ fn Targeter.change_from(self, before: Target<Id>?, reason: Reason) -> Change<Id>
 // Whether the latest frame has this candidate in view and in range.
 pub spec fn Targeter.can_select(self, id: Id) -> Bool { @latest.can_select(id) }
 
+pub spec fn Targeter.suggested_id(self) -> Id? {
+  if @is_locked { none } else { @current?.id }
+}
+
 spec fn Targeter.position_of(self, id: Id) -> Point? { @latest.sightings.get(id)?.position }
 
 // A flick starts from the lock, or else from what was displayed, or else from the aim.
@@ -410,6 +449,9 @@ pub spec fn Targeter.is_up_to_date(self) -> Bool {
 pub spec fn Targeter.target_hidden_for(self) -> Duration? { @current?.hidden_for }
 pub spec fn Targeter.displayed_hidden_for(self) -> Duration? { @displayed?.hidden_for }
 
+// The package's own count of how long a candidate has led the suggestion by the margin.
+pub spec fn Targeter.lead_of(self, id: Id) -> Duration? { @rivals.lead_of(id) }
+
 // Whether cycling owes `waiting` a turn before it gives `served` another.
 pub spec fn Targeter.owes_turn(self, waiting: Id, served: Id) -> Bool {
   @cycling.owes_turn(waiting, served)
@@ -418,6 +460,26 @@ pub spec fn Targeter.owes_turn(self, waiting: Id, served: Id) -> Bool {
 // Whether a new round of cycling has begun with the lock.
 spec fn Targeter.is_on_first_turn(self) -> Bool {
   @locked_id() is some(id) and @cycling.turns() == [id]
+}
+
+spec fn Targeter.suggests_the_best(self) -> Bool {
+  not @is_locked
+    and if @current is some(held) {
+      @latest.favors(held.id)
+    } else {
+      every id: Id { not @can_select(id) }
+    }
+}
+
+// Whether an update let a candidate with this lead win only if the lead has lasted, and kept the
+// suggestion only if it hasn't. A new suggestion starts every lead afresh.
+spec fn Targeter.judged_rival(self, id: Id, lead: Duration?, reason: Reason?) -> Bool {
+  is_due = is_long_enough(lead, @settings)
+  match reason {
+    some(:lost(_)) => @lead_of(id) is none
+    some(:outscored) => @lead_of(id) is none and (is_due or @target()?.id != id)
+    else => @lead_of(id) == lead and not is_due
+  }
 }
 
 // Whether a call's result tells its caller exactly what became of the target.

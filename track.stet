@@ -29,6 +29,8 @@ pub fn Track.follow(self, scene: Scene<Id>, elapsed: Duration, grace: Duration) 
     (track.hidden_for is none) == scene.sightings[@id].is_in_view
   }
 
+  claim if result is :kept(track) { track.id == @id and track.is_true_to(scene) }
+
   sighting = scene.sightings.get(@id) else return :lost(:removed)
   if not sighting.is_in_slack { return :lost(:out_of_range) }
   if sighting.is_in_view { return :kept(Track { id: @id, position: sighting.position }) }
