@@ -133,7 +133,6 @@ pub fn a_lock_outlasts_a_brief_obstruction(
 
   for index, frame in frames {
     invariant targeter.target() is some(target) and target.id == id and target.is_locked
-    invariant identical(targeter.settings, old targeter.settings)
     invariant (targeter.target_hidden_for() else 0s).micros()
       <= frames[..index].sum(each => each.elapsed.micros())
 
