@@ -87,7 +87,7 @@ pub spec fn StickSettings.is_valid(self) -> Bool {
 }
 
 // Whether the stick has these settings, and its phase fits what proved.stet has seen of it.
-pub spec fn Stick.fits(
+internal spec fn Stick.fits(
   self,
   settings: StickSettings,
   is_armed: Bool,

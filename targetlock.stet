@@ -425,7 +425,7 @@ fn Targeter.change_from(self, before: Target<Id>?, reason: Reason) -> Change<Id>
 // Whether the latest frame has this candidate in view and in range.
 pub spec fn Targeter.can_select(self, id: Id) -> Bool { @latest.can_select(id) }
 
-pub spec fn Targeter.suggested_id(self) -> Id? {
+internal spec fn Targeter.suggested_id(self) -> Id? {
   if @is_locked { none } else { @current?.id }
 }
 
@@ -446,11 +446,11 @@ pub spec fn Targeter.is_up_to_date(self) -> Bool {
 
 // The package's own counts of how long the target, and what was displayed, have been hidden.
 // proved.stet shows that they're right.
-pub spec fn Targeter.target_hidden_for(self) -> Duration? { @current?.hidden_for }
-pub spec fn Targeter.displayed_hidden_for(self) -> Duration? { @displayed?.hidden_for }
+internal spec fn Targeter.target_hidden_for(self) -> Duration? { @current?.hidden_for }
+internal spec fn Targeter.displayed_hidden_for(self) -> Duration? { @displayed?.hidden_for }
 
 // The package's own count of how long a candidate has led the suggestion by the margin.
-pub spec fn Targeter.lead_of(self, id: Id) -> Duration? { @rivals.lead_of(id) }
+internal spec fn Targeter.lead_of(self, id: Id) -> Duration? { @rivals.lead_of(id) }
 
 // Whether cycling owes `waiting` a turn before it gives `served` another.
 pub spec fn Targeter.owes_turn(self, waiting: Id, served: Id) -> Bool {
