@@ -86,20 +86,34 @@ A candidate's score is its `priority`, less a cost for being away from the aim a
 An update takes time in proportion to the crowd. bench/main.stet measured about 0.04 ms for 1,000 candidates and 4 ms for 100,000.
 
 ## What's proved
-The proofs are checked with Int ids. Here a target is *gone* when a frame leaves it out, has it past the range and its slack, or has it hidden with its grace used up.
-- A press acts on what was last displayed until that's gone, and then on nothing. `lock` and `toggle_lock` go to no other target.
-- A frame ends a lock exactly when its target is gone, whatever the scores are, and never starts or moves one.
-- Cycling doesn't come back to a target while another that has been selectable all along is waiting for its turn, whatever frames come between (proved.stet). It moves whenever anything else is selectable.
-- Flicks and cycling only go to what's selectable, and a flick only goes forward along its direction.
-- A call returns a `Change` exactly when the target or its state changed, with the right `from` and `to`.
-- Exactly the bad frames are refused, and they change nothing.
+Here a target is *gone* when a frame leaves it out, has it past the range and its slack, or has had it hidden for the whole grace. A candidate is *selectable* when it's in view and in range. Each of these holds at any settings.
+
+**Through any game,** going by the frames and a clock that the package never sees (proved.stet):
+- A press acts on what was last displayed until that's gone, and then on nothing.
+- A frame ends a lock exactly when its target is gone, whatever the scores are. So an obstruction that's shorter than the grace never loses it.
+- A suggestion stays until it's gone or outscored, or the player acts.
+- The suggestion is steady. A rival takes it only by leading by more than the margin on every frame for the whole delay, and never sooner than that delay after it was suggested. Once a rival has led for that long, the suggestion does move.
+- Cycling doesn't come back to a target while another that has been selectable all along is waiting for its turn, whatever frames come between.
+- `Stick` flicks exactly when it reaches `flick_tilt` within `flick_time` of leaving rest, provided that it has rested for `settle_time` since the last flick or slow push.
+
+**For each call:**
+- Scores follow the formula under Settings. When there's no target to keep, the suggestion is a selectable candidate that no other outscores, and there's none only if nothing is selectable.
+- `lock` and `toggle_lock` go only to what a press acts on. A frame never starts or moves a lock.
+- A flick starts from the lock, or else from what was displayed, or else from the aim. It locks a selectable candidate in its cone if there is one, and no other there is nearer, counting sideways distance double. It only goes forward, by the latest frame's positions.
+- Cycling only goes to what's selectable, and moves whenever anything else is.
+- A flick, a new lock, a release or having no target ends a round of cycling. No other frame or display affects one, and an input that returns no `Change` changes nothing at all.
+- A call returns a `Change` exactly when the target or its state changed, with the right `from`, `to` and `reason`.
+- The marker is on the target, where the latest frame has it. It's obstructed exactly when that frame hides it.
+- Exactly the bad settings, frames and stick readings are refused. A refused frame or reading changes nothing.
+
+**Where the proofs stop:**
+- They're checked with Int ids, and can't tell whether your game calls `display` just when it draws.
+- Scores and a flick's geometry are compared as F64s, with the same rounding and the same vector functions as the code uses. Numbers that are large enough to overflow those, such as a position past 1e150, are accepted, but which candidate is best then means little.
 
 ## What's only tested
-- Counting how long a target has been hidden, and how long a rival has led.
-- The scores, which candidate is suggested, and that the suggestion is steady.
-- The positions that a flick goes by, where it starts, and which candidate it picks.
-- The order of turns within a round.
-- The reason that's given for a change, and the marker's position and opacity.
-- `Stick`, and the checks on settings.
+- The order of turns within a round, including when one that was passed over gets its turn.
+- Which rival wins if several have led for long enough, and who wins a tie.
+- The marker's opacity.
+- Which setting or candidate a refusal names.
 
-tests/ has examples of each rule, and random games in a moving crowd that a separate referee checks.
+tests/ has examples of each rule, and random games in a moving crowd, at random settings, screens and aims. A separate referee works out what each call should return. stick.tests compares `Stick` with a model, on random readings and settings.
