@@ -166,9 +166,9 @@ pub fn Targeter.toggle_lock(edit self) -> Change<Id>? {
   claim if result is not none { @target()?.id == @press() }
   claim if result is some(change) {
     if (old self).locked_id() == @press() {
-      change.reason is :released and @locked_id() is none
+      change.reason is :released and @locked_id() is none and @cycling.turns().is_empty()
     } else {
-      change.reason is :locked and @locked_id() == @press()
+      change.reason is :locked and @locked_id() == @press() and @is_on_first_turn()
     }
   }
 
