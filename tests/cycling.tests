@@ -64,6 +64,22 @@ test "one that's hidden is passed over, and gets its turn when it's back" {
   expect cycled(edit targeter, 4) == "cabd"
 }
 
+test "being passed over doesn't earn a second turn before another's first" {
+  var targeter = looking_at([a, b, c, d])
+  expect cycled(edit targeter, 3) == "bcd"
+
+  // These two keep going behind a pillar together, and come out for one turn at a time.
+  var turns = ""
+  for _ in 0..4 {
+    _ = targeter.update(frame([hidden(a), b, c, hidden(d)]))
+    expect cycled(edit targeter, 4) == "bcbc"
+    _ = targeter.update(frame([a, b, c, d]))
+    turns.add(cycled(edit targeter, 1))
+  }
+
+  expect turns == "adad"
+}
+
 test "leaving and coming back doesn't earn a second turn" {
   var targeter = looking_at([a, b, c, d])
   expect cycled(edit targeter, 2) == "bc"
