@@ -1,43 +1,14 @@
 // Rules that span several calls. This file is only here for its proofs, and users can't import it.
-import ./targetlock { Frame, Point, Reason, Settings, Stick, StickSettings, Target, Targeter }
-
-pub type Step = update(Frame<Int>) | display | cycle
-
-// From any lock, through any frames, cycling doesn't come back to that target while another that
-// has been selectable all along is still waiting for its turn.
-pub fn cycling_is_fair(edit targeter: Targeter<Int>, waiting: Int, steps: [Step]) -> Bool {
-  proved require targeter.can_select(waiting)
-  proved require every step in steps {
-    if step is :update(frame) { frame.offers(waiting, targeter.settings) }
-  }
-
-  claim result
-
-  served = targeter.target() else return true
-  if not served.is_locked or served.id == waiting { return true }
-  for step in steps {
-    invariant targeter.can_select(waiting) and targeter.owes_turn(waiting, served.id)
-
-    match step {
-      :update(frame) => _ = targeter.update(frame) catch _ { continue }
-      :display => _ = targeter.display()
-      :cycle => {
-        visited = targeter.cycle()?.to?.id
-        if visited == waiting { return true }
-        if visited == served.id { return false }
-      }
-    }
-  }
-
-  true
+import ./targetlock {
+  Change, Frame, Point, Reason, Settings, Stick, StickSettings, Target, Targeter,
 }
 
 // Anything that a game can do with a Targeter.
 pub type Call = update(Frame<Int>) | display | input(Input)
 pub type Input = lock | release | toggle_lock | flick(Point) | cycle
 
-fn Input.send_to(self, edit targeter: Targeter<Int>) {
-  _ = match self {
+fn Input.send_to(self, edit targeter: Targeter<Int>) -> Change<Int>? {
+  match self {
     :lock => targeter.lock()
     :release => targeter.release()
     :toggle_lock => targeter.toggle_lock()
@@ -94,7 +65,7 @@ pub fn a_target_lasts_until_it_is_gone(
         marker = targeter.display()
         spec is_pressable = marker?.target.id == watched
       }
-      :input(input) => input.send_to(edit targeter)
+      :input(input) => _ = input.send_to(edit targeter)
     }
   }
 
@@ -169,7 +140,7 @@ pub fn the_suggestion_is_steady(settings: Settings, rival: Int, calls: [Call]) -
           and (if is_due { targeter.suggested_id() != before })
       }
       :display => _ = targeter.display()
-      :input(input) => input.send_to(edit targeter)
+      :input(input) => _ = input.send_to(edit targeter)
     }
 
     spec is_new = targeter.suggested_id() != before
@@ -178,6 +149,43 @@ pub fn the_suggestion_is_steady(settings: Settings, rival: Int, calls: [Call]) -
   }
 
   proof_only(is_steady)
+}
+
+// In any game, cycling doesn't come back to `served` in the same round while `waiting` is
+// selectable and hasn't had a turn since, wherever either of them has been in between.
+pub fn cycling_is_fair(
+  settings: Settings,
+  waiting: Int,
+  served: Int,
+  calls: [Call],
+) -> ProofOnly<Bool> {
+  claim result
+
+  var targeter = Targeter<Int>.new(settings) catch _ { return proof_only(true) }
+  spec var is_fair = true, is_owed = false, is_selectable = false
+  for call in calls {
+    invariant is_fair and identical(targeter.settings, settings)
+    invariant if is_selectable { targeter.can_select(waiting) }
+    invariant if is_owed { targeter.owes_turn(waiting, served) }
+
+    match call {
+      :update(frame) => {
+        _ = targeter.update(frame) catch _ { continue }
+        spec is_selectable = frame.offers(waiting, settings)
+        spec is_owed = is_owed and targeter.target() is not none
+      }
+      :display => _ = targeter.display()
+      :input(input) => {
+        change = input.send_to(edit targeter) else continue
+        spec turn = if change.reason is :released { none } else { change.to?.id }
+        spec was_owed = is_owed and change.reason is :cycled
+        spec is_fair = is_fair and not (turn == served and was_owed and is_selectable)
+        spec is_owed = turn != waiting and (turn == served or was_owed)
+      }
+    }
+  }
+
+  proof_only(is_fair)
 }
 
 // Returns how long something has been true without a break, counting from the first time that it

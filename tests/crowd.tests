@@ -18,8 +18,6 @@ type Referee {
   // The target, going only by the changes that were reported.
   told: Target<Int>? = none,
   seen: Int? = none,
-  // For each one that has had a turn, the others that have been waiting ever since.
-  waiting: Map<Int, List<Int>> = Map(),
   // The number of each one's latest turn in this round, and how many turns there have been.
   last_turn: Map<Int, Int> = Map(),
   turns: Int = 0,
@@ -74,20 +72,17 @@ fn Referee.expect_move(edit self, change: Change<Int>?, to: Target<Int>?, reason
 
   expect change == Change { from: @told, to, reason }
   if to?.id != @told?.id or to?.is_locked == true { @leading_since.clear() }
-  if reason is :locked | :released | :flicked { @waiting.clear() }
   if reason is :locked | :released | :flicked or to is none { @last_turn.clear() }
   if reason is :locked | :flicked | :cycled and to is some(target) { @record_turn(target.id) }
   @told = to
 }
 
 fn Referee.record_turn(edit self, id: Int) {
-  // Nothing gets a second turn while another is still waiting.
-  if @waiting.get(id) is some(others) { expect others.is_empty() }
-  @waiting[id] = @selectable().map(member => member.id)
-  for turned in @waiting.keys() { @waiting[turned].retain(other => other != id) }
+  // Nothing gets another turn while one that's selectable hasn't had a turn since.
+  if @last_turn.get(id) is some(previous) {
+    expect @selectable().all(member => @last_turn.get(member.id) is some(turn) and turn >= previous)
+  }
 
-  // One that was passed over for this turn counts as a newcomer when it's back.
-  if @last_turn.get(id) is some(previous) { @last_turn.retain((_, turn) => turn > previous) }
   @turns += 1
   @last_turn[id] = @turns
 }
@@ -100,9 +95,6 @@ fn Referee.observe(edit self, frame: Frame<Int>) {
   hiding = @crowd.filter(member => not @is_in_view(member))
   @hidden_since = Map.of(hiding, member => (member.id, @hidden_since.get(member.id) else @now))
   if @seen is some(id) and @loss(id) is not none { @seen = none }
-
-  remaining = @selectable().map(member => member.id)
-  for turned in @waiting.keys() { @waiting[turned].retain(other => remaining.has(other)) }
 }
 
 fn Referee.check_update(edit self, change: Change<Int>?) {
