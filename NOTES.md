@@ -24,7 +24,7 @@ SPEC.md leaves these open. Each is followed by what the package does today.
 - To a flick, a pixel to the side costs as much as two along its direction.
 - A nudge of the stick, which is back at rest before it's a flick or a slow push, needs no time to settle.
 - Cycling sweeps down each column before it moves right, and what's above its start comes last.
-- In cycling, a newcomer gets its turn before anything gets a second. One that's hidden is passed over until it's back.
+- In cycling, a newcomer gets its turn before anything gets a second. One that's hidden is passed over, and keeps its place in the queue until it's back.
 - If the lock is lost partway through a round, cycling skips a suggestion that has had its turn.
 - A round also ends when there's no target left at all.
 - Cycling with nowhere else to go isn't a turn, and leaves the round as it was.

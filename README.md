@@ -93,7 +93,7 @@ Here a target is *gone* when a frame leaves it out, has it past the range and it
 - A frame ends a lock exactly when its target is gone, whatever the scores are. So an obstruction that's shorter than the grace never loses it.
 - A suggestion stays until it's gone or outscored, or the player acts.
 - The suggestion is steady. A rival takes it only by leading by more than the margin on every frame for the whole delay, and never sooner than that delay after it was suggested. Once a rival has led for that long, the suggestion does move.
-- Cycling doesn't come back to a target while another that has been selectable all along is waiting for its turn, whatever frames come between.
+- Within a round, cycling doesn't come back to a target while another is selectable and hasn't had a turn since. That's so even if either was hidden or away in between.
 - `Stick` flicks exactly when it reaches `flick_tilt` within `flick_time` of leaving rest, provided that it has rested for `settle_time` since the last flick or slow push.
 
 **For each call:**
@@ -111,7 +111,7 @@ Here a target is *gone* when a frame leaves it out, has it past the range and it
 - Scores and a flick's geometry are compared as F64s, with the same rounding and the same vector functions as the code uses. Numbers that are large enough to overflow those, such as a position past 1e150, are accepted, but which candidate is best then means little.
 
 ## What's only tested
-- The order of turns within a round, including when one that was passed over gets its turn.
+- The order in which candidates get their first turn of a round.
 - Which rival wins if several have led for long enough, and who wins a tie.
 - The marker's opacity.
 - Which setting or candidate a refusal names.

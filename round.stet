@@ -44,22 +44,16 @@ fn sweep_order(start: Point, position: Point) -> (Bool, F64, F64) {
   (has_wrapped, position.x, position.y)
 }
 
-// Records the turn that `next` chose.
+// Records a turn.
 pub fn Round.visit(edit self, id: Id) {
   claim @ends_with(id)
 
-  // A turn that's owed stays owed until it's taken, as long as nothing jumps the queue.
+  // A turn that's owed stays owed until it's taken, even to one that has to be passed over.
   claim every waiting: Id, served: Id {
-    if (old self).owes_turn(waiting, served)
-        and id != waiting
-        and not (old self).owes_turn(waiting, id) {
-      @owes_turn(waiting, served)
-    }
+    if (old self).owes_turn(waiting, served) and id != waiting { @owes_turn(waiting, served) }
   }
 
-  // Any that had waited longer were passed over as unselectable. Forgetting them keeps the list
-  // short, and puts them first if they return.
-  if @visited.find(id) is some(index) { @visited.remove_range(0, index + 1) }
+  if @visited.find(id) is some(index) { _ = @visited.remove(index) }
   @visited.push(id)
 }
 

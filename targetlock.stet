@@ -230,7 +230,7 @@ pub fn Targeter.cycle(edit self) -> Change<Id>? {
 
   choice = try @cycling.next(@latest, @anchor())
 
-  // Staying put isn't a turn. Counting it as one would forget those that the others have had.
+  // Staying put isn't a turn.
   if @locked_id() == choice { return none }
   @lock_onto(Track.start(@latest, choice), :cycled)
 }
