@@ -96,6 +96,16 @@ test "a round outlasts a lost target" {
   expect cycled(edit targeter, 4) == "dabd"
 }
 
+test "a round outlasts a target that's lost while all the others are hidden" {
+  var targeter = looking_at([a, b, c, d])
+  expect cycled(edit targeter, 2) == "bc"
+  _ = targeter.update(frame([hidden(a), hidden(b), hidden(d)]))
+  expect targeter.display() is none
+  _ = targeter.update(frame([a, b, d]))
+  _ = targeter.display()
+  expect cycled(edit targeter, 4) == "dabd"
+}
+
 test "a round ends when there's no target left at all" {
   var targeter = looking_at([a, b, c, d])
   expect cycled(edit targeter, 2) == "bc"
