@@ -152,7 +152,8 @@ pub fn the_suggestion_is_steady(settings: Settings, rival: Int, calls: [Call]) -
 }
 
 // In any game, cycling doesn't come back to `served` in the same round while `waiting` is
-// selectable and hasn't had a turn since, wherever either of them has been in between.
+// selectable and hasn't had a turn since, wherever either of them has been in between. Only the
+// player or a frame with nothing nearby, hidden or not, can end the round.
 pub fn cycling_is_fair(
   settings: Settings,
   waiting: Int,
@@ -172,7 +173,7 @@ pub fn cycling_is_fair(
       :update(frame) => {
         _ = targeter.update(frame) catch _ { continue }
         spec is_selectable = frame.offers(waiting, settings)
-        spec is_owed = is_owed and targeter.target() is not none
+        spec is_owed = is_owed and frame.has_anything_nearby(settings)
       }
       :display => _ = targeter.display()
       :input(input) => {

@@ -259,6 +259,10 @@ pub spec fn Frame.has_nearby(self, id: Id, settings: Settings) -> Bool {
   }
 }
 
+pub spec fn Frame.has_anything_nearby(self, settings: Settings) -> Bool {
+  any candidate in @candidates { candidate.is_near_enough_to_keep(settings) }
+}
+
 pub spec fn Frame.offers(self, id: Id, settings: Settings) -> Bool {
   any candidate in @candidates {
     candidate.id == id and candidate.is_offered_in(self, settings)

@@ -42,12 +42,13 @@ fn Referee.selectable(self) -> List<Candidate<Int>> {
   @crowd.filter(member => @is_in_view(member) and member.distance <= @settings.range)
 }
 
+fn Referee.is_too_far(self, member: Candidate<Int>) -> Bool {
+  member.distance - @settings.range > @settings.range * @settings.range_slack
+}
+
 fn Referee.loss(self, id: Int) -> targetlock.Loss? {
   member = @member(id) else return :removed
-  if member.distance - @settings.range > @settings.range * @settings.range_slack {
-    return :out_of_range
-  }
-
+  if @is_too_far(member) { return :out_of_range }
   if @hidden_since.get(id) is some(since) and @now - since >= @settings.grace {
     return :hidden_too_long
   }
@@ -72,7 +73,7 @@ fn Referee.expect_move(edit self, change: Change<Int>?, to: Target<Int>?, reason
 
   expect change == Change { from: @told, to, reason }
   if to?.id != @told?.id or to?.is_locked == true { @leading_since.clear() }
-  if reason is :locked | :released | :flicked or to is none { @last_turn.clear() }
+  if reason is :locked | :released | :flicked { @last_turn.clear() }
   if reason is :locked | :flicked | :cycled and to is some(target) { @record_turn(target.id) }
   @told = to
 }
@@ -95,6 +96,7 @@ fn Referee.observe(edit self, frame: Frame<Int>) {
   hiding = @crowd.filter(member => not @is_in_view(member))
   @hidden_since = Map.of(hiding, member => (member.id, @hidden_since.get(member.id) else @now))
   if @seen is some(id) and @loss(id) is not none { @seen = none }
+  if @crowd.all(member => @is_too_far(member)) { @last_turn.clear() }
 }
 
 fn Referee.check_update(edit self, change: Change<Int>?) {
