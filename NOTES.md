@@ -4,6 +4,7 @@
 SPEC.md leaves these open. Each is followed by what the package does today.
 - Is a target that's behind a pillar "gone" for a press? Not until its grace runs out, since its marker is still on the screen.
 - Does a round of cycling survive a flick? No. A flick, a new lock or a release starts a new round. Losing the target doesn't, so that killing one of five leaves the other four to visit.
+- When has a player left a round behind? On a frame with no candidate inside the range and its slack. Hidden ones count as still there, however long they stay hidden.
 - Does a press use the target or lock it? The game decides, and both act on what was displayed.
 
 ## Rules that must always hold
@@ -26,6 +27,5 @@ SPEC.md leaves these open. Each is followed by what the package does today.
 - Cycling sweeps down each column before it moves right, and what's above its start comes last.
 - In cycling, a newcomer gets its turn before anything gets a second. One that's hidden is passed over, and keeps its place in the queue until it's back.
 - If the lock is lost partway through a round, cycling skips a suggestion that has had its turn.
-- A round also ends when there's no target left at all.
 - Cycling with nowhere else to go isn't a turn, and leaves the round as it was.
 - A tie goes to the candidate that's earlier in the frame's list.

@@ -101,7 +101,7 @@ Here a target is *gone* when a frame leaves it out, has it past the range and it
 - `lock` and `toggle_lock` go only to what a press acts on. A frame never starts or moves a lock.
 - A flick starts from the lock, or else from what was displayed, or else from the aim. It locks a selectable candidate in its cone if there is one, and no other there is nearer, counting sideways distance double. It only goes forward, by the latest frame's positions.
 - Cycling only goes to what's selectable, and moves whenever anything else is.
-- A flick, a new lock, a release or having no target ends a round of cycling. No other frame or display affects one, and an input that returns no `Change` changes nothing at all.
+- A flick, a new lock, a release or a frame with nothing inside the range and its slack ends a round of cycling. No other frame or display affects one, and an input that returns no `Change` changes nothing at all.
 - A call returns a `Change` exactly when the target or its state changed, with the right `from`, `to` and `reason`.
 - The marker is on the target, where the latest frame has it. It's obstructed exactly when that frame hides it.
 - Exactly the bad settings, frames and stick readings are refused. A refused frame or reading changes nothing.

@@ -157,6 +157,9 @@ pub fn Scene.can_select(self, id: Id) -> Bool {
   @sightings.get(id) is some(sighting) and sighting.is_selectable()
 }
 
+// Whether nothing is near enough to keep, hidden or not.
+pub fn Scene.is_deserted(self) -> Bool { not @sightings.any((_, sighting) => sighting.is_in_slack) }
+
 // Returns the selectable candidate that has the lowest cost, or the first of those that tie. One
 // whose cost is none is left out.
 pub fn Scene.cheapest<Id: Key + Copy + Owned, Cost: Ordered + Plain>(

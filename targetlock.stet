@@ -73,9 +73,6 @@ pub type Targeter<Id: Key + Copy + Owned> {
     every id: Id { @rivals.lead_of(id) is none }
   }
 
-  // A round of cycling ends when there's no target left at all.
-  claim if @current is none { @cycling.turns().is_empty() }
-
   claim every pub method {
     if (old self).is_up_to_date() { @is_up_to_date() }
   }
@@ -314,8 +311,14 @@ pub fn Targeter.update(edit self, frame: Frame<Id>) -> Change<Id>? fails BadFram
     }
   }
 
-  // A round of cycling outlasts anything but having no target.
-  claim if @target() is not none { identical(@cycling, old @cycling) }
+  // A round of cycling goes on for as long as anything is nearby, even if it's all hidden.
+  claim if succeeds {
+    if frame.has_anything_nearby(@settings) {
+      identical(@cycling, old @cycling)
+    } else {
+      @cycling.turns().is_empty()
+    }
+  }
 
   // Nobody is left facing, or about to use, something that the game has removed.
   claim if succeeds and @target() is some(target) {
@@ -336,6 +339,7 @@ pub fn Targeter.update(edit self, frame: Frame<Id>) -> Change<Id>? fails BadFram
   }
 
   reason = @advance(frame.elapsed)
+  if @latest.is_deserted() { @cycling = Round.new() }
   @change_from(before, reason)
 }
 
@@ -344,7 +348,7 @@ fn Targeter.advance(edit self, elapsed: Duration) -> Reason {
   spec followed = old @current.map(held => held.follow(@latest, elapsed, @settings.grace))
 
   claim if @current is some(held) { held.is_true_to(@latest) }
-  claim if @current is not none { identical(@cycling, old @cycling) }
+  claim identical(@cycling, old @cycling)
   claim match followed {
     none => result is :found and @suggests_the_best()
     some(:lost(loss)) => result == :lost(loss) and @suggests_the_best()
@@ -390,9 +394,6 @@ fn Targeter.suggest(edit self, choice: Id?) {
   @current = choice.map(id => Track.start(@latest, id))
   @is_locked = false
   @rivals = Rivals.new()
-
-  // With nothing left to select, the round is over.
-  if choice is none { @cycling = Round.new() }
 }
 
 fn Targeter.lock_onto(edit self, take choice: Track<Id>, reason: Reason) -> Change<Id>? {

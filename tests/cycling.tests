@@ -106,10 +106,10 @@ test "a round outlasts a target that's lost while all the others are hidden" {
   expect cycled(edit targeter, 4) == "dabd"
 }
 
-test "a round ends when there's no target left at all" {
+test "a round ends when there's nothing left nearby" {
   var targeter = looking_at([a, b, c, d])
   expect cycled(edit targeter, 2) == "bc"
-  _ = targeter.update(frame([]))
+  _ = targeter.update(each(frame([]), frame([at("a", 100.0, distance: 12.6)])))
   _ = targeter.update(frame([a, b, c, d]))
   _ = targeter.display()
   expect cycled(edit targeter, 4) == "bcda"
