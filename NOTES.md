@@ -6,6 +6,9 @@ SPEC.md leaves these open. Each is followed by what the package does today.
 - Does a round of cycling survive a flick? No. A flick, a new lock or a release starts a new round. Losing the target doesn't, so that killing one of five leaves the other four to visit.
 - When has a player left a round behind? On a frame with no candidate inside the range and its slack. Hidden ones count as still there, however long they stay hidden.
 - Does a press use the target or lock it? The game decides, and both act on what was displayed.
+- Where does a flick start if its marker's target was lost on that same frame? From the aim, so it can land behind the place where the marker was last drawn. It could start from that place instead.
+- Should one hidden candidate whose position isn't finite, as a projection can give for something level with the camera, get the whole frame refused? It does, so the game has to supply a finite position. It could be held at its last good one instead.
+- Should an absurdly distant position or aim be refused? It's accepted, though the choice then means little (see README.md). Refusing it would cost a game the whole frame for one stray projection.
 
 ## Rules that must always hold
 1. My press acts on what I was last shown, or on nothing if that's gone. It never acts on something else.

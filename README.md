@@ -83,7 +83,7 @@ A candidate's score is its `priority`, less a cost for being away from the aim a
 | `switch_delay` | 150ms | …on every frame for this long. |
 | `flick_degrees` | 60 | How far to either side of a flick a candidate may lie. |
 
-An update takes time in proportion to the crowd. bench/main.stet measured about 0.04 ms for 1,000 candidates and 4 ms for 100,000.
+An update takes time in proportion to the crowd. bench/main.stet measured about 0.04 ms for 1,000 candidates and 4 ms for 100,000. A round of cycling keeps the id of each candidate that it has visited, until the round ends.
 
 ## What's proved
 Here a target is *gone* when a frame leaves it out, has it past the range and its slack, or has had it hidden for the whole grace. A candidate is *selectable* when it's in view and in range. Each of these holds at any settings.
@@ -108,7 +108,7 @@ Here a target is *gone* when a frame leaves it out, has it past the range and it
 
 **Where the proofs stop:**
 - They're checked with Int ids, and can't tell whether your game calls `display` just when it draws.
-- Scores and a flick's geometry are compared as F64s, with the same rounding and the same vector functions as the code uses. Numbers that are large enough to overflow those, such as a position past 1e150, are accepted, but which candidate is best then means little.
+- Scores and a flick's geometry are compared as F64s, with the same rounding and the same vector functions as the code uses. Any finite number is accepted. But if the aim or the marker is some 1e16 pixels away or more, rounding hides the differences between candidates, and which is best means little. A flick whose direction is as long as 1e200, or as short as 1e-200, does nothing.
 
 ## What's only tested
 - The order in which candidates get their first turn of a round.
