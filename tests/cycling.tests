@@ -160,6 +160,12 @@ test "with nothing else to go to, cycling changes nothing" {
   expect cycled(edit targeter, 1) == "." and targeter.target() == locked("a", true)
 }
 
+test "once what was displayed is lost, cycling starts at the best" {
+  var targeter = looking_at([c])
+  _ = targeter.update(frame([a, b, d]))
+  expect cycled(edit targeter, 3) == "bda"
+}
+
 test "with no marker, cycling starts at the best" {
   var targeter = Targeter<Text>.new(usual)
   _ = targeter.update(frame([a, b, c]))

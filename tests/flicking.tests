@@ -99,3 +99,64 @@ test "with no marker, a flick starts from the aim" {
   _ = targeter.update(frame([at("west", 300.0), at("east", 420.0), at("far east", 600.0)]))
   expect targeter.flick(right)?.to == locked("east")
 }
+
+const enemy = at("a", 700.0, priority: 1.0)
+const bystanders: List<targetlock.Candidate<Text>> = [at("b", 500.0), at("c", 780.0)]
+
+test "after a lock is lost, a flick starts where its marker was drawn" {
+  var targeter = looking_at([enemy].list() + bystanders)
+  _ = targeter.lock()
+  expect targeter.update(frame(bystanders))
+    == Change { from: locked("a"), to: suggested("b"), reason: :lost(:removed) }
+  expect targeter.press() is none
+
+  (direction, id) = each((right, "c"), (left, "b"))
+  expect targeter.flick(direction)?.to == locked(id)
+}
+
+test "after a loss, a flick doesn't fall back on what's behind the marker" {
+  var targeter = looking_at([enemy, at("b", 500.0)])
+  _ = targeter.lock()
+  _ = targeter.update(frame([at("b", 500.0)]))
+  expect targeter.flick(right) is none
+  expect targeter.target() == suggested("b")
+}
+
+test "a flick starts where a lost target was drawn, and not where it went after that" {
+  var targeter = looking_at([enemy].list() + bystanders)
+  moved = at("a", 450.0, priority: 1.0)
+  _ = targeter.update(frame([moved].list() + bystanders))
+
+  (gone, loss) = each(
+    (at("a", 450.0, distance: 20.0, priority: 1.0), targetlock.Loss.out_of_range),
+    (hidden(moved), targetlock.Loss.hidden_too_long),
+  )
+
+  if loss is :hidden_too_long { _ = targeter.update(frame([gone].list() + bystanders)) }
+  expect targeter.update(frame([gone].list() + bystanders, 750ms))?.reason == :lost(loss)
+  expect targeter.flick(right)?.to == locked("c")
+}
+
+test "a flick starts where a lost target was drawn, even if its id has come back" {
+  var targeter = looking_at([enemy].list() + bystanders)
+  _ = targeter.update(frame([]))
+  _ = targeter.update(frame([at("a", 450.0, priority: 1.0)].list() + bystanders))
+  expect targeter.target() == suggested("a")
+  expect targeter.flick(right)?.to == locked("c")
+}
+
+test "a lost marker's place outlasts any number of frames" {
+  var targeter = looking_at([at("a", 700.0)])
+  _ = targeter.update(frame([]))
+  _ = targeter.update(frame([at("b", 500.0), at("d", 300.0)]))
+  expect targeter.flick(right) is none
+  expect targeter.flick(left)?.to == locked("b")
+}
+
+test "after a display with no marker, a flick starts from the aim again" {
+  var targeter = looking_at([at("a", 700.0)])
+  _ = targeter.update(frame([]))
+  expect targeter.display() is none
+  _ = targeter.update(frame([at("b", 500.0), at("d", 300.0)]))
+  expect targeter.flick(right)?.to == locked("b")
+}
