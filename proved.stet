@@ -1,4 +1,5 @@
 // Rules that span several calls. This file is only here for its proofs, and users can't import it.
+import vectors { Vec2 }
 import ./targetlock {
   Change, Frame, Point, Reason, Settings, Stick, StickSettings, Target, Targeter,
 }
@@ -187,6 +188,45 @@ pub fn cycling_is_fair(
   }
 
   proof_only(is_fair)
+}
+
+// In any game, a flick with no lock and nothing left to press starts where the latest display put
+// the marker, or from the aim if it gave none, and only goes forward from there.
+pub fn a_flick_goes_on_from_a_lost_marker(settings: Settings, calls: [Call]) -> ProofOnly<Bool> {
+  claim result
+
+  var targeter = Targeter<Int>.new(settings) catch _ { return proof_only(true) }
+  spec var is_right = true, drawn_at: Point? = none, aim: Point = Vec2.zero()
+  for call in calls {
+    invariant is_right and targeter.is_up_to_date()
+
+    match call {
+      :update(frame) => {
+        _ = targeter.update(frame) catch _ { continue }
+        spec aim = frame.aim_point()
+      }
+      :display => {
+        marker = targeter.display()
+        spec drawn_at = marker?.position
+      }
+      :input(:flick(direction)) => {
+        spec is_adrift = targeter.target()?.is_locked != true and targeter.press() is none
+        spec start = drawn_at else aim
+        spec is_right = is_right and if is_adrift { identical(targeter.flick_origin(), start) }
+        change = targeter.flick(direction) else continue
+        spec is_right = is_right
+          and if is_adrift {
+            change.to is some(target)
+              and targeter.position_of(target.id) is some(end)
+              and direction.normalize() is some(heading)
+              and (end - start).dot(heading) > 0.0
+          }
+      }
+      :input(input) => _ = input.send_to(edit targeter)
+    }
+  }
+
+  proof_only(is_right)
 }
 
 // Returns how long something has been true without a break, counting from the first time that it

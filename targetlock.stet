@@ -430,10 +430,12 @@ internal spec fn Targeter.suggested_id(self) -> Id? {
   if @is_locked { none } else { @current?.id }
 }
 
-spec fn Targeter.position_of(self, id: Id) -> Point? { @latest.sightings.get(id)?.position }
+internal spec fn Targeter.position_of(self, id: Id) -> Point? {
+  @latest.sightings.get(id)?.position
+}
 
 // A flick starts from the lock, or else from what was displayed, or else from the aim.
-spec fn Targeter.flick_origin(self) -> Point {
+internal spec fn Targeter.flick_origin(self) -> Point {
   id = (@locked_id() else @press()) else return @latest.aim
   @position_of(id) else @latest.aim
 }

@@ -18,6 +18,8 @@ type Referee {
   // The target, going only by the changes that were reported.
   told: Target<Int>? = none,
   seen: Int? = none,
+  // Where the latest display put the marker.
+  drawn_at: Point? = none,
   // The number of each one's latest turn in this round, and how many turns there have been.
   last_turn: Map<Int, Int> = Map(),
   turns: Int = 0,
@@ -121,6 +123,7 @@ fn Referee.check_update(edit self, change: Change<Int>?) {
 
 fn Referee.check_display(edit self, marker: Marker<Int>?) {
   @seen = @told?.id
+  @drawn_at = marker?.position
   expect marker?.target == @told
   drawn = marker else return
   expect @member(drawn.target.id)?.position == drawn.position
@@ -145,7 +148,7 @@ fn Referee.check_release(edit self, change: Change<Int>?) {
   @expect_move(change, @told.map(target => @as_target(target.id, false)), :released)
 }
 
-// Returns what a flick or a turn of cycling starts from.
+// Returns the candidate that a flick or a turn of cycling starts from, if there is one.
 fn Referee.start(self) -> Candidate<Int>? {
   (@locked_id() else @seen).map(id => @member(id) else panic("it isn't lost"))
 }
@@ -156,7 +159,7 @@ fn flick_cost(offset: Point, direction: Point) -> F64 {
 }
 
 fn Referee.check_flick(edit self, change: Change<Int>?, direction: Point) {
-  origin = @start()?.position else @aim
+  origin = @start()?.position else @drawn_at else @aim
 
   cosine = @settings.flick_degrees.to_radians().cos()
   in_cone = @selectable().filter(member => {
