@@ -6,7 +6,6 @@ SPEC.md leaves these open. Each is followed by what the package does today.
 - Does a round of cycling survive a flick? No. A flick, a new lock or a release starts a new round. Losing the target doesn't, so that killing one of five leaves the other four to visit.
 - When has a player left a round behind? On a frame with no candidate inside the range and its slack. Hidden ones count as still there, however long they stay hidden.
 - Does a press use the target or lock it? The game decides, and both act on what was displayed.
-- Where does a flick start if its marker's target was lost on that same frame? From the aim, so it can land behind the place where the marker was last drawn. It could start from that place instead.
 - Should one hidden candidate whose position isn't finite, as a projection can give for something level with the camera, get the whole frame refused? It does, so the game has to supply a finite position. It could be held at its last good one instead.
 - Should an absurdly distant position or aim be refused? It's accepted, though the choice then means little (see README.md). Refusing it would cost a game the whole frame for one stray projection.
 
@@ -16,7 +15,7 @@ SPEC.md leaves these open. Each is followed by what the package does today.
 3. Nothing steals my lock by scoring higher. It ends only when I end it, or when its target leaves, gets too far away or stays hidden.
 4. Something passing in front of my target for a moment doesn't lose it.
 5. The suggestion doesn't flicker between things that are about as good.
-6. A flick never takes me against the direction that I flicked in, or to something that I can't see.
+6. A flick never takes me against the direction that I flicked in, even if my target has just gone. It never takes me to something that I can't see.
 7. Whenever the target or its marker's state changes, the game is told why.
 
 ## Other rules that a player would notice
@@ -24,7 +23,9 @@ SPEC.md leaves these open. Each is followed by what the package does today.
 - A suggestion gets the same grace as a lock, but a rival can still take it while it's hidden.
 - The grace and a rival's lead are timed from the first frame that shows them, so one slow frame can't use up either.
 - An id that was lost and comes back can't be pressed until it has been displayed again.
-- A flick starts from the lock, or else from the displayed suggestion, or else from the aim. It goes by the latest frame's positions, and ignores scores.
+- A flick starts from the lock, or else from what was last displayed. It goes by the latest frame's positions, and ignores scores.
+- With no lock, if what was last displayed has been lost, a flick starts where that marker was drawn. That holds until the next display, even if the id comes back. Cycling starts at the best instead.
+- A flick starts from the aim only if there's no lock, and nothing has been displayed yet or the last display gave no marker.
 - To a flick, a pixel to the side costs as much as two along its direction.
 - A nudge of the stick, which is back at rest before it's a flick or a slow push, needs no time to settle.
 - Cycling sweeps down each column before it moves right, and what's above its start comes last.

@@ -58,7 +58,7 @@ demo/main.stet plays a longer scene, with a moving crowd and a pillar. To see it
 | `display()` | Returns the `Marker` to draw: its target, position and opacity. Call it only when you do draw, since it records what the player saw. |
 | `press()` | Returns the id that was last displayed, or none if that has been lost since. |
 | `lock()`, `release()`, `toggle_lock()` | Lock what `press` returns, or end the lock. A released target stays as the suggestion. |
-| `flick(direction)` | Locks the nearest candidate in that direction from the marker, favoring those in line. If there's none, nothing changes. |
+| `flick(direction)` | Locks the nearest candidate in that direction from the marker, favoring those in line. If the marker's target has been lost, it starts where the marker was last drawn. If there's none that way, nothing changes. |
 | `cycle()` | Locks the suggestion, and after that each other candidate in turn, from left to right. Later rounds keep the same order. |
 | `target()` | Returns the current `Target`: its `id`, `is_locked` and `is_obstructed`. |
 | `Stick.read(tilt, elapsed)` | Turns analog readings into flicks. It ignores slow pushes, wobble and a stick that springs past the middle. `StickSettings` tunes it. |
@@ -94,12 +94,13 @@ Here a target is *gone* when a frame leaves it out, has it past the range and it
 - A suggestion stays until it's gone or outscored, or the player acts.
 - The suggestion is steady. A rival takes it only by leading by more than the margin on every frame for the whole delay, and never sooner than that delay after it was suggested. Once a rival has led for that long, the suggestion does move.
 - Within a round, cycling doesn't come back to a target while another is selectable and hasn't had a turn since. That's so even if either was hidden or away in between.
+- With no lock, if what was last displayed has been lost, a flick starts where that marker was drawn, and only goes forward from there. If nothing has been displayed, or the last display gave no marker, it starts from the aim.
 - `Stick` flicks exactly when it reaches `flick_tilt` within `flick_time` of leaving rest, provided that it has rested for `settle_time` since the last flick or slow push.
 
 **For each call:**
 - Scores follow the formula under Settings. When there's no target to keep, the suggestion is a selectable candidate that no other outscores, and there's none only if nothing is selectable.
 - `lock` and `toggle_lock` go only to what a press acts on. A frame never starts or moves a lock.
-- A flick starts from the lock, or else from what was displayed, or else from the aim. It locks a selectable candidate in its cone if there is one, and no other there is nearer, counting sideways distance double. It only goes forward, by the latest frame's positions.
+- A flick starts from the lock, or else from what was displayed, or else as above. It locks a selectable candidate in its cone if there is one, and no other there is nearer, counting sideways distance double. It only goes forward, by the latest frame's positions.
 - Cycling only goes to what's selectable, and moves whenever anything else is.
 - A flick, a new lock, a release or a frame with nothing inside the range and its slack ends a round of cycling. No other frame or display affects one, and an input that returns no `Change` changes nothing at all.
 - A call returns a `Change` exactly when the target or its state changed, with the right `from`, `to` and `reason`.

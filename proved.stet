@@ -198,7 +198,7 @@ pub fn a_flick_goes_on_from_a_lost_marker(settings: Settings, calls: [Call]) -> 
   var targeter = Targeter<Int>.new(settings) catch _ { return proof_only(true) }
   spec var is_right = true, drawn_at: Point? = none, aim: Point = Vec2.zero()
   for call in calls {
-    invariant is_right and targeter.is_up_to_date()
+    invariant is_right and targeter.is_up_to_date() and targeter.remembers(drawn_at, aim)
 
     match call {
       :update(frame) => {

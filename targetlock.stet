@@ -64,6 +64,8 @@ pub type Targeter<Id: Key + Copy + Owned> {
   cycling: Round<Id> = Round.new(),
   // What the player last saw, until it's lost. The target may have moved on since.
   displayed: Track<Id>? = none,
+  // Where the latest display put the marker. This outlasts the loss of what was displayed.
+  drawn_at: Point? = none,
 }
   claim @settings.is_valid()
   claim if @is_locked { @current is some(held) and @cycling.ends_with(held.id) }
@@ -80,6 +82,7 @@ pub type Targeter<Id: Key + Copy + Owned> {
   // Only `update` changes what's known of the candidates, and nothing changes the settings.
   claim every pub method except [update] { identical(@latest, old @latest) }
   claim every pub method { identical(@settings, old @settings) }
+  claim every pub method except [display] { identical(@drawn_at, old @drawn_at) }
 
 pub fn Targeter.new(settings: Settings) -> Targeter<Id> fails BadSetting {
   claim succeeds == settings.is_valid()
@@ -105,13 +108,14 @@ pub fn Targeter.target(self) -> Target<Id>? {
 // Returns the marker to draw, and records that the player has seen it.
 pub fn Targeter.display(edit self) -> Marker<Id>? {
   claim result?.target == @target() and @target() == (old self).target()
-  claim @press() == result?.target.id
+  claim @press() == result?.target.id and identical(@drawn_at, result?.position)
   claim identical(@cycling, old @cycling)
   claim if (old self).is_up_to_date() and result is some(marker) {
     identical(@position_of(marker.target.id), some(marker.position))
   }
 
   @displayed = @current
+  @drawn_at = @current?.position
   current = try @current
   Marker {
     target: try @target(),
@@ -173,8 +177,8 @@ pub fn Targeter.toggle_lock(edit self) -> Change<Id>? {
   if @locked_id() == pressed { @release() } else { @lock() }
 }
 
-// Locks the candidate that lies in a direction on the screen from the marker, or from the aim if
-// there's no marker. If nothing lies that way, nothing changes.
+// Locks the candidate that lies in a direction on the screen from the marker, even one whose target
+// has been lost, or from the aim if there's no marker. If nothing lies that way, nothing changes.
 pub fn Targeter.flick(edit self, direction: Point) -> Change<Id>? {
   claim reports(result, (old self).target(), @target())
   claim @press() == (old self).press()
@@ -189,7 +193,9 @@ pub fn Targeter.flick(edit self, direction: Point) -> Change<Id>? {
   claim if result is not none {
     @current is some(held)
       and direction.normalize() is some(heading)
-      and (held.position - ((old self).anchor()?.position else @latest.aim)).dot(heading) > 0.0
+      and (held.position - ((old self).anchor()?.position else @drawn_at else @latest.aim)).dot(
+        heading
+      ) > 0.0
   }
 
   // It takes the best in its cone, going by where things are in the latest frame.
@@ -203,7 +209,7 @@ pub fn Targeter.flick(edit self, direction: Point) -> Change<Id>? {
     }
   }
 
-  origin = @anchor()?.position else @latest.aim
+  origin = @anchor()?.position else @drawn_at else @latest.aim
   choice = try flicks.choose(@latest, origin, direction, @settings.flick_degrees)
   @lock_onto(Track.start(@latest, choice), :flicked)
 }
@@ -434,10 +440,16 @@ internal spec fn Targeter.position_of(self, id: Id) -> Point? {
   @latest.sightings.get(id)?.position
 }
 
-// A flick starts from the lock, or else from what was displayed, or else from the aim.
+// A flick starts from the lock, or else from what was displayed, or else from where that was drawn
+// before it was lost, or else from the aim.
 internal spec fn Targeter.flick_origin(self) -> Point {
-  id = (@locked_id() else @press()) else return @latest.aim
+  id = (@locked_id() else @press()) else return @drawn_at else @latest.aim
   @position_of(id) else @latest.aim
+}
+
+// The package's own records of the marker's last place and of the aim.
+internal spec fn Targeter.remembers(self, drawn_at: Point?, aim: Point) -> Bool {
+  identical(@drawn_at, drawn_at) and identical(@latest.aim, aim)
 }
 
 // Whether the target and what was displayed are both as the latest frame has them. That's so for a
