@@ -229,6 +229,42 @@ pub fn a_flick_goes_on_from_a_lost_marker(settings: Settings, calls: [Call]) -> 
   proof_only(is_right)
 }
 
+// In any game, wherever hidden things are put, a marker's position is finite. It's the last finite
+// one that an accepted frame gave its target, and a flick from that target starts there too.
+pub fn a_target_stays_at_its_last_finite_position(
+  settings: Settings,
+  watched: Int,
+  calls: [Call],
+) -> ProofOnly<Bool> {
+  claim result
+
+  var targeter = Targeter<Int>.new(settings) catch _ { return proof_only(true) }
+  spec var is_right = true, place: Point? = none
+  for call in calls {
+    invariant is_right and targeter.is_up_to_date() and targeter.has_at(watched, place)
+    invariant if place is some(known) { known.is_finite() }
+
+    match call {
+      :update(frame) => {
+        _ = targeter.update(frame) catch _ { continue }
+        spec place = frame.finite_position_of(watched) else place
+      }
+      :display => {
+        marker = targeter.display() else continue
+        spec is_right = is_right
+          and if marker.target.id == watched {
+            marker.position.is_finite() and identical(some(marker.position), place)
+          }
+      }
+      :input(input) => _ = input.send_to(edit targeter)
+    }
+  }
+
+  spec target = targeter.target()
+  spec start = if target?.is_locked == true { target?.id } else { targeter.press() }
+  proof_only(is_right and if start == watched { identical(some(targeter.flick_origin()), place) })
+}
+
 // Returns how long something has been true without a break, counting from the first time that it
 // was seen to be.
 fn streak(so_far: Duration?, is_true: Bool, elapsed: Duration) -> Duration? {

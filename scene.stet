@@ -224,7 +224,7 @@ pub spec fn Frame.is_valid(self) -> Bool {
 
 spec fn are_valid<Id: Key + Copy + Owned>(candidates: [Candidate<Id>]) -> Bool {
   every index, candidate in candidates {
-    candidate.position.is_finite()
+    (if candidate.is_visible { candidate.position.is_finite() })
       and candidate.priority.is_finite()
       and candidate.distance.is_finite()
       and candidate.distance >= 0.0
@@ -272,15 +272,21 @@ pub spec fn Frame.offers(self, id: Id, settings: Settings) -> Bool {
   }
 }
 
-// Whether `rival` can be selected, and leads `holder` by more than the margin.
+pub spec fn Frame.finite_position_of(self, id: Id) -> Point? {
+  @candidates.first_where(each => each.id == id and each.position.is_finite())?.position
+}
+
+// Whether `rival` can be selected, and leads `holder` by more than the margin. It always does if
+// `holder` has no finite position.
 pub spec fn Frame.puts_ahead(self, rival: Id, holder: Id, settings: Settings) -> Bool {
   any leader in @candidates {
     any other in @candidates {
       leader.id == rival
         and other.id == holder
         and leader.is_offered_in(self, settings)
-        and leader.score_in(self, settings)
-          > other.score_in(self, settings) + settings.switch_margin
+        and if other.position.is_finite() {
+          leader.score_in(self, settings) > other.score_in(self, settings) + settings.switch_margin
+        }
     }
   }
 }

@@ -447,6 +447,14 @@ internal spec fn Targeter.flick_origin(self) -> Point {
   @position_of(id) else @latest.aim
 }
 
+// Whether the package has a candidate at this place, as the target, as what was displayed and as
+// something to select, wherever it's any of those.
+internal spec fn Targeter.has_at(self, id: Id, place: Point?) -> Bool {
+  (if @current?.id == id { identical(@current?.position, place) })
+    and (if @displayed?.id == id { identical(@displayed?.position, place) })
+    and (if @can_select(id) { identical(@position_of(id), place) })
+}
+
 // The package's own records of the marker's last place and of the aim.
 internal spec fn Targeter.remembers(self, drawn_at: Point?, aim: Point) -> Bool {
   identical(@drawn_at, drawn_at) and identical(@latest.aim, aim)

@@ -13,6 +13,8 @@ type Referee {
   crowd: List<Candidate<Int>> = [],
   now: Duration = 0s,
   hidden_since: Map<Int, Duration> = Map(),
+  // The last finite position that each candidate was given.
+  places: Map<Int, Point> = Map(),
   // When each candidate began to lead the suggestion by the margin.
   leading_since: Map<Int, Duration> = Map(),
   // The target, going only by the changes that were reported.
@@ -95,6 +97,10 @@ fn Referee.observe(edit self, frame: Frame<Int>) {
   @screen = frame.screen
   @aim = frame.aim else vec2(@screen.x / 2.0, @screen.y / 2.0)
   @now += frame.elapsed
+  for member in frame.candidates {
+    if member.position.is_finite() { @places[member.id] = member.position }
+  }
+
   hiding = @crowd.filter(member => not @is_in_view(member))
   @hidden_since = Map.of(hiding, member => (member.id, @hidden_since.get(member.id) else @now))
   if @seen is some(id) and @loss(id) is not none { @seen = none }
@@ -110,7 +116,10 @@ fn Referee.check_update(edit self, change: Change<Int>?) {
   if not before.is_locked {
     holder = @member(before.id) else panic("it isn't lost")
     margin = @settings.switch_margin
-    leaders = @selectable().filter(member => @score(member) - @score(holder) > margin)
+    leaders = @selectable().filter(member => {
+      not holder.position.is_finite() or @score(member) - @score(holder) > margin
+    })
+
     @leading_since = Map.of(leaders, member => (member.id, @leading_since.get(member.id) else @now))
     delay = @settings.switch_delay
     winner = @best_of(leaders.filter(member => @now - @leading_since[member.id] >= delay))
@@ -126,7 +135,7 @@ fn Referee.check_display(edit self, marker: Marker<Int>?) {
   @drawn_at = marker?.position
   expect marker?.target == @told
   drawn = marker else return
-  expect @member(drawn.target.id)?.position == drawn.position
+  expect @places[drawn.target.id] == drawn.position
   expect 0.0 < drawn.opacity <= 1.0
   if @hidden_since.get(drawn.target.id) is some(since) {
     time_left = since + @settings.grace - @now
@@ -149,9 +158,7 @@ fn Referee.check_release(edit self, change: Change<Int>?) {
 }
 
 // Returns the candidate that a flick or a turn of cycling starts from, if there is one.
-fn Referee.start(self) -> Candidate<Int>? {
-  (@locked_id() else @seen).map(id => @member(id) else panic("it isn't lost"))
-}
+fn Referee.start(self) -> Int? { @locked_id() else @seen }
 
 fn flick_cost(offset: Point, direction: Point) -> F64 {
   angle = offset.y.atan2(offset.x) - direction.y.atan2(direction.x)
@@ -159,7 +166,7 @@ fn flick_cost(offset: Point, direction: Point) -> F64 {
 }
 
 fn Referee.check_flick(edit self, change: Change<Int>?, direction: Point) {
-  origin = @start()?.position else @drawn_at else @aim
+  origin = @start().map(id => @places[id]) else @drawn_at else @aim
 
   cosine = @settings.flick_degrees.to_radians().cos()
   in_cone = @selectable().filter(member => {
@@ -185,10 +192,10 @@ fn Referee.whose_turn(self) -> Int? {
   }
 
   start = @start() else return @best_of(newcomers)?.id
-  if newcomers.any(member => member.id == start.id) { return start.id }
+  if newcomers.any(member => member.id == start) { return start }
 
   in_order = newcomers.sorted_by(member => member.position.y).sorted_by(member => member.position.x)
-  from = start.position
+  from = @places[start]
   onward = in_order.first_where(member => {
     if member.position.x == from.x {
       member.position.y >= from.y
@@ -235,13 +242,20 @@ fn random_place(edit rng: Rng, screen: Point) -> Point {
   vec2(x, y).times(screen).scale(0.125)
 }
 
+const not_finite = [F64.infinity(), -F64.infinity(), 0.0 / 0.0]
+
+// Something that isn't visible may have no finite x, or y, or either.
 fn random_member(edit rng: Rng, id: Int, screen: Point, range: F64) -> Candidate<Int> {
+  is_visible = rng.below(5) > 0
+  var position = random_place(edit rng, screen)
+  if not is_visible and rng.chance(0.3) { position.x = pick(edit rng, not_finite) }
+  if not is_visible and rng.chance(0.3) { position.y = pick(edit rng, not_finite) }
   Candidate {
     id,
-    position: random_place(edit rng, screen),
+    position,
     distance: range * F64(rng.below(23)) / 16.0,
     priority: rng.float() * 0.3,
-    is_visible: rng.below(5) > 0,
+    is_visible,
   }
 }
 
