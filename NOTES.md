@@ -6,7 +6,6 @@ SPEC.md leaves these open. Each is followed by what the package does today.
 - Does a round of cycling survive a flick? No. A flick, a new lock or a release starts a new round. Losing the target doesn't, so that killing one of five leaves the other four to visit.
 - When has a player left a round behind? On a frame with no candidate inside the range and its slack. Hidden ones count as still there, however long they stay hidden.
 - Does a press use the target or lock it? The game decides, and both act on what was displayed.
-- Should one hidden candidate whose position isn't finite, as a projection can give for something level with the camera, get the whole frame refused? It does, so the game has to supply a finite position. It could be held at its last good one instead.
 - Should an absurdly distant position or aim be refused? It's accepted, though the choice then means little (see README.md). Refusing it would cost a game the whole frame for one stray projection.
 
 ## Rules that must always hold
@@ -17,10 +16,12 @@ SPEC.md leaves these open. Each is followed by what the package does today.
 5. The suggestion doesn't flicker between things that are about as good.
 6. A flick never takes me against the direction that I flicked in, even if my target has just gone. It never takes me to something that I can't see.
 7. Whenever the target or its marker's state changes, the game is told why.
+8. Wherever the game puts something that it marks as not visible, my targeting goes on working, and my marker's position is finite.
 
 ## Other rules that a player would notice
 - A lost lock doesn't pass to another candidate. The best that's left is only suggested.
 - A suggestion gets the same grace as a lock, but a rival can still take it while it's hidden.
+- While a suggestion has no finite position, everything selectable leads it by more than the margin, whatever the priorities and weights. The switch delay still applies.
 - The grace and a rival's lead are timed from the first frame that shows them, so one slow frame can't use up either.
 - An id that was lost and comes back can't be pressed until it has been displayed again.
 - A flick starts from the lock, or else from what was last displayed. It goes by the latest frame's positions, and ignores scores.

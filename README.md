@@ -54,7 +54,7 @@ demo/main.stet plays a longer scene, with a moving crowd and a pillar. To see it
 ## Calls
 | Call | What it does |
 |-|-|
-| `update(frame)` | Takes in the candidates. It fails, and changes nothing, if an id is repeated, a number isn't finite, or a distance, a size or the elapsed time is negative. |
+| `update(frame)` | Takes in the candidates. It fails, and changes nothing, if an id is repeated, a number isn't finite, or a distance, a size or the elapsed time is negative. The one exception is the position of a candidate that's marked as not visible. |
 | `display()` | Returns the `Marker` to draw: its target, position and opacity. Call it only when you do draw, since it records what the player saw. |
 | `press()` | Returns the id that was last displayed, or none if that has been lost since. |
 | `lock()`, `release()`, `toggle_lock()` | Lock what `press` returns, or end the lock. A released target stays as the suggestion. |
@@ -67,6 +67,7 @@ A call that changes the target or its state returns a `Change`, with `from`, `to
 
 - **Positions** start at the screen's top left corner, with y downward. Flicks use the same axes, so negate your stick's y if up is positive.
 - **Keep a hidden thing in the list,** with `is_visible: false`. One that's off the screen counts as hidden too. One that's left out is lost at once.
+- **A thing that's marked as not visible can have any position,** even an infinite or NaN one. If it's the target or was last displayed, it stays at its last wholly finite position, for the marker, flicks and cycling. Its distance and the grace count as usual.
 - **Only what's in view and in range is selectable.** A target that's hidden, or a little out of range, is only held.
 
 ## Settings
@@ -92,27 +93,28 @@ Here a target is *gone* when a frame leaves it out, has it past the range and it
 - A press acts on what was last displayed until that's gone, and then on nothing.
 - A frame ends a lock exactly when its target is gone, whatever the scores are. So an obstruction that's shorter than the grace never loses it.
 - A suggestion stays until it's gone or outscored, or the player acts.
-- The suggestion is steady. A rival takes it only by leading by more than the margin on every frame for the whole delay, and never sooner than that delay after it was suggested. Once a rival has led for that long, the suggestion does move.
+- The suggestion is steady. A rival takes it only by leading by more than the margin on every frame for the whole delay, and never sooner than that delay after it was suggested. Once a rival has led for that long, the suggestion does move. Anything selectable counts as leading a suggestion that has no finite position.
 - Within a round, cycling doesn't come back to a target while another is selectable and hasn't had a turn since. That's so even if either was hidden or away in between.
+- The marker's position is finite. It's the last finite one that an accepted frame gave its target, and a flick from that target starts there too.
 - With no lock, if what was last displayed has been lost, a flick starts where that marker was drawn, and only goes forward from there. If nothing has been displayed, or the last display gave no marker, it starts from the aim.
 - `Stick` flicks exactly when it reaches `flick_tilt` within `flick_time` of leaving rest, provided that it has rested for `settle_time` since the last flick or slow push.
 
 **For each call:**
 - Scores follow the formula under Settings. When there's no target to keep, the suggestion is a selectable candidate that no other outscores, and there's none only if nothing is selectable.
 - `lock` and `toggle_lock` go only to what a press acts on. A frame never starts or moves a lock.
-- A flick starts from the lock, or else from what was displayed, or else as above. It locks a selectable candidate in its cone if there is one, and no other there is nearer, counting sideways distance double. It only goes forward, by the latest frame's positions.
+- A flick starts from the lock, or else from what was displayed, or else as above. It locks a selectable candidate in its cone if there is one, and no other there is nearer, counting sideways distance double. It only goes forward, to where the latest frame has that candidate.
 - Cycling only goes to what's selectable, and moves whenever anything else is.
 - A flick, a new lock, a release or a frame with nothing inside the range and its slack ends a round of cycling. No other frame or display affects one, and an input that returns no `Change` changes nothing at all.
 - A call returns a `Change` exactly when the target or its state changed, with the right `from`, `to` and `reason`.
-- The marker is on the target, where the latest frame has it. It's obstructed exactly when that frame hides it.
-- Exactly the bad settings, frames and stick readings are refused. A refused frame or reading changes nothing.
+- The marker is on the target. It's obstructed exactly when the latest frame hides it.
+- Exactly the bad settings, frames and stick readings are refused, so the position of something that's marked as not visible never gets a frame refused. A refused frame or reading changes nothing.
 
 **Where the proofs stop:**
 - They're checked with Int ids, and can't tell whether your game calls `display` just when it draws.
 - Scores and a flick's geometry are compared as F64s, with the same rounding and the same vector functions as the code uses. Any finite number is accepted. But if the aim or the marker is some 1e16 pixels away or more, rounding hides the differences between candidates, and which is best means little. A flick whose direction is as long as 1e200, or as short as 1e-200, does nothing.
 
 ## What's only tested
-- The order in which candidates get their first turn of a round.
+- The order in which candidates get their first turn of a round, and where it starts.
 - Which rival wins if several have led for long enough, and who wins a tie.
 - The marker's opacity.
 - Which setting or candidate a refusal names.

@@ -20,11 +20,7 @@ pub fn Rivals.advance(
   proved require scene.sightings.has(suggestion)
 
   // Nothing that's only about as good ever wins.
-  claim if result is some(winner) {
-    scene.can_select(winner)
-      and scene.sightings[winner].score > scene.sightings[suggestion].score + settings.switch_margin
-  }
-
+  claim if result is some(winner) { scene.puts_ahead(winner, suggestion, settings) }
   claim if settings.is_valid() { result != suggestion }
 
   // Each lead is timed afresh after a break, and the first to last for the delay wins.
@@ -40,13 +36,13 @@ pub fn Rivals.advance(
     }
   }
 
-  score_to_beat = scene.sightings[suggestion].score + settings.switch_margin
+  // With no finite position, the suggestion has no score to defend, and any rival leads it.
+  holder = scene.sightings[suggestion]
+  is_undefended = not holder.position.is_finite()
+  score_to_beat = holder.score + settings.switch_margin
   var leads = Map<Id, Duration>()
   for id, sighting in scene.sightings {
-    invariant every leader, _ in leads {
-      scene.sightings.get(leader) is some(seen) and seen.score > score_to_beat
-    }
-
+    invariant every leader, _ in leads { scene.puts_ahead(leader, suggestion, settings) }
     invariant every other: Id {
       leads.get(other) == lengthen(
         @lead_of(other),
@@ -55,7 +51,7 @@ pub fn Rivals.advance(
       )
     }
 
-    if sighting.is_selectable() and sighting.score > score_to_beat {
+    if sighting.is_selectable() and (is_undefended or sighting.score > score_to_beat) {
       leads[id] = if @leads.get(id) is some(lead) { lead + elapsed } else { 0s }
     }
   }

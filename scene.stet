@@ -8,6 +8,7 @@ pub type Point = Vec2<F64>
 pub data Candidate<Id: Key + Copy + Owned> {
   // This has to mean the same thing from one frame to the next.
   id: Id,
+  // This has to be finite only if it's visible.
   position: Point,
   // How far it is from the player, in the units of the range.
   distance: F64,
@@ -53,6 +54,7 @@ BadFrame is Shown {
 
 // What one frame says about one candidate.
 pub data Sighting {
+  // If it's hidden, the position may not be finite, and then the score means nothing.
   position: Point,
   score: F64,
   is_in_view: Bool,
@@ -60,7 +62,7 @@ pub data Sighting {
   is_in_range: Bool,
   // Whether it's near enough to stay the target.
   is_in_slack: Bool,
-}
+} where position.is_finite() or not is_in_view
 
 // Whether it can become the target.
 pub fn Sighting.is_selectable(self) -> Bool { @is_in_view and @is_in_range }
@@ -116,7 +118,7 @@ pub fn Scene.of_frame(frame: Frame<Id>, settings: Settings) -> Scene<Id> fails B
     invariant describes(sightings, frame.candidates[..index], frame, settings)
     invariant are_valid(frame.candidates[..index])
 
-    if not candidate.position.is_finite() { fail :bad_position(index) }
+    if candidate.is_visible and not candidate.position.is_finite() { fail :bad_position(index) }
     if not is_length(candidate.distance) { fail :bad_distance(index) }
     if not candidate.priority.is_finite() { fail :bad_priority(index) }
 
@@ -301,7 +303,7 @@ pub spec fn Scene.puts_ahead(self, rival: Id, holder: Id, settings: Settings) ->
   @sightings.get(rival) is some(leader)
     and @sightings.get(holder) is some(other)
     and leader.is_selectable()
-    and leader.score > other.score + settings.switch_margin
+    and if other.position.is_finite() { leader.score > other.score + settings.switch_margin }
 }
 
 // Whether nothing that can be selected scores higher than this candidate.

@@ -111,7 +111,8 @@ pub fn Targeter.display(edit self) -> Marker<Id>? {
   claim @press() == result?.target.id and identical(@drawn_at, result?.position)
   claim identical(@cycling, old @cycling)
   claim if (old self).is_up_to_date() and result is some(marker) {
-    identical(@position_of(marker.target.id), some(marker.position))
+    @position_of(marker.target.id) is some(given)
+      and if given.is_finite() { identical(given, marker.position) }
   }
 
   @displayed = @current
@@ -443,8 +444,8 @@ internal spec fn Targeter.position_of(self, id: Id) -> Point? {
 // A flick starts from the lock, or else from what was displayed, or else from where that was drawn
 // before it was lost, or else from the aim.
 internal spec fn Targeter.flick_origin(self) -> Point {
-  id = (@locked_id() else @press()) else return @drawn_at else @latest.aim
-  @position_of(id) else @latest.aim
+  start = (if @is_locked { @current } else { @displayed }) else return @drawn_at else @latest.aim
+  if @position_of(start.id) is some(given) and given.is_finite() { given } else { start.position }
 }
 
 // Whether the package has a candidate at this place, as the target, as what was displayed and as

@@ -4,6 +4,7 @@ import ./settings { Settings }
 
 pub data Track<Id: Key + Copy + Owned> {
   id: Id,
+  // The last finite position that it was given.
   position: Point,
   // The time since the first frame that it was hidden in, or none if it's in view.
   hidden_for: Duration? = none,
@@ -38,7 +39,8 @@ pub fn Track.follow(self, scene: Scene<Id>, elapsed: Duration, grace: Duration) 
   // The first hidden frame counts for nothing, so that one slow frame can't use up the grace.
   hidden_for = if @hidden_for is some(time) { time + elapsed } else { 0s }
   if hidden_for >= grace { return :lost(:hidden_too_long) }
-  :kept(Track { id: @id, position: sighting.position, hidden_for })
+  position = if sighting.position.is_finite() { sighting.position } else { @position }
+  :kept(Track { id: @id, position, hidden_for })
 }
 
 // Returns the fraction of the grace that hasn't been used.
@@ -47,10 +49,11 @@ pub fn Track.grace_left(self, grace: Duration) -> F64 {
   1.0 - hidden_for.float_seconds() / grace.float_seconds()
 }
 
-// Whether this is where the scene has the candidate, and is hidden just if it's hidden there.
+// Whether this is where the scene has the candidate, unless it's hidden there with no finite
+// position, and is hidden just if it's hidden there.
 pub spec fn Track.is_true_to(self, scene: Scene<Id>) -> Bool {
   scene.sightings.get(@id) is some(sighting)
-    and identical(@position, sighting.position)
+    and (if sighting.position.is_finite() { identical(@position, sighting.position) })
     and (@hidden_for is none) == sighting.is_in_view
 }
 
