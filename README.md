@@ -108,6 +108,7 @@ Here a target is *gone* when a frame leaves it out, has it past the range and it
 - A call returns a `Change` exactly when the target or its state changed, with the right `from`, `to` and `reason`.
 - The marker is on the target. It's obstructed exactly when the latest frame hides it.
 - Exactly the bad settings, frames and stick readings are refused, so the position of something that's marked as not visible never gets a frame refused. A refused frame or reading changes nothing.
+- The fault that a refused frame names is real, and belongs to the candidate that it names, if any.
 
 **Where the proofs stop:**
 - They're checked with Int ids, and can't tell whether your game calls `display` just when it draws.
@@ -117,6 +118,6 @@ Here a target is *gone* when a frame leaves it out, has it past the range and it
 - The order in which candidates get their first turn of a round, and where it starts.
 - Which rival wins if several have led for long enough, and who wins a tie.
 - The marker's opacity.
-- Which setting or candidate a refusal names.
+- Which setting a refusal names.
 
 tests/ has examples of each rule, and random games in a moving crowd, at random settings, screens and aims. A separate referee works out what each call should return. stick.tests compares `Stick` with a model, on random readings and settings.

@@ -75,6 +75,7 @@ pub fn Scene.empty() -> Scene<Id> { Scene { aim: Vec2.zero(), sightings: Map() }
 
 pub fn Scene.of_frame(frame: Frame<Id>, settings: Settings) -> Scene<Id> fails BadFrame {
   claim succeeds == frame.is_valid()
+  claim if fails problem { problem.is_true_of(frame) }
   claim if succeeds {
     describes(result.sightings, frame.candidates, frame, settings)
       and identical(result.aim, frame.aim_point())
@@ -231,6 +232,24 @@ spec fn are_valid<Id: Key + Copy + Owned>(candidates: [Candidate<Id>]) -> Bool {
       and candidate.distance.is_finite()
       and candidate.distance >= 0.0
       and every earlier in 0..index { candidates[earlier].id != candidate.id }
+  }
+}
+
+// Whether what a refusal names is really wrong with the frame.
+pub spec fn BadFrame.is_true_of<Id: Key + Copy + Owned>(self, frame: Frame<Id>) -> Bool {
+  match self {
+    :negative_elapsed => frame.elapsed < 0s
+    :bad_screen => not frame.screen.is_finite() or frame.screen.x < 0.0 or frame.screen.y < 0.0
+    :bad_aim => not frame.aim_point().is_finite()
+    :bad_position(index) => frame.candidates.get(index) is some(named)
+      and named.is_visible
+      and not named.position.is_finite()
+    :bad_distance(index) =>
+      frame.candidates.get(index) is some(named) and not (0.0 <= named.distance < F64.infinity())
+    :bad_priority(index) =>
+      frame.candidates.get(index) is some(named) and not named.priority.is_finite()
+    :duplicate_id(index) => frame.candidates.get(index) is some(named)
+      and any earlier in 0..index { frame.candidates[earlier].id == named.id }
   }
 }
 

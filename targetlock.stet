@@ -242,6 +242,7 @@ pub fn Targeter.cycle(edit self) -> Change<Id>? {
 // Takes in a frame. One that's refused changes nothing.
 pub fn Targeter.update(edit self, frame: Frame<Id>) -> Change<Id>? fails BadFrame {
   claim succeeds == frame.is_valid()
+  claim if fails problem { problem.is_true_of(frame) }
   claim if succeeds {
     reports(result, (old self).target(), @target())
   } else {
