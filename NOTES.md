@@ -1,13 +1,5 @@
 # Notes
 
-## Open questions
-SPEC.md leaves these open. Each is followed by what the package does today.
-- Is a target that's behind a pillar "gone" for a press? Not until its grace runs out, since its marker is still on the screen.
-- Does a round of cycling survive a flick? No. A flick, a new lock or a release starts a new round. Losing the target doesn't, so that killing one of five leaves the other four to visit.
-- When has a player left a round behind? On a frame with no candidate inside the range and its slack. Hidden ones count as still there, however long they stay hidden.
-- Does a press use the target or lock it? The game decides, and both act on what was displayed.
-- Should an absurdly distant position or aim be refused? It's accepted, though the choice then means little (see README.md). Refusing it would cost a game the whole frame for one stray projection.
-
 ## Rules that must always hold
 1. My press acts on what I was last shown, or on nothing if that's gone. It never acts on something else.
 2. Cycling takes me to everything that's still there before it takes me anywhere twice, however things move.
@@ -23,6 +15,8 @@ SPEC.md leaves these open. Each is followed by what the package does today.
 - A suggestion gets the same grace as a lock, but a rival can still take it while it's hidden.
 - While a suggestion has no finite position, everything selectable leads it by more than the margin, whatever the priorities and weights. The switch delay still applies.
 - The grace and a rival's lead are timed from the first frame that shows them, so one slow frame can't use up either.
+- A hidden target can be pressed during its grace, since its marker is still on the screen.
+- The game decides whether a press uses the target or locks it. Both act on what was displayed.
 - An id that was lost and comes back can't be pressed until it has been displayed again.
 - A flick starts from the lock, or else from what was last displayed. It goes by the latest frame's positions, and ignores scores.
 - With no lock, if what was last displayed has been lost, a flick starts where that marker was drawn. That holds until the next display, even if the id comes back. Cycling starts at the best instead.
@@ -31,6 +25,9 @@ SPEC.md leaves these open. Each is followed by what the package does today.
 - A nudge of the stick, which is back at rest before it's a flick or a slow push, needs no time to settle.
 - Cycling sweeps down each column before it moves right, and what's above its start comes last.
 - In cycling, a newcomer gets its turn before anything gets a second. One that's hidden is passed over, and keeps its place in the queue until it's back.
+- A flick, a new lock or a release starts a new round of cycling. A loss doesn't, so killing one of five leaves the other four to visit.
+- Hidden candidates that are nearby keep a round alive, however long they stay hidden. A frame ends one only if nothing is inside the range and its slack.
 - If the lock is lost partway through a round, cycling skips a suggestion that has had its turn.
 - Cycling with nowhere else to go isn't a turn, and leaves the round as it was.
 - A tie goes to the candidate that's earlier in the frame's list.
+- Huge finite numbers are accepted, though the choice may then mean little. README.md gives the limit.
