@@ -191,12 +191,11 @@ pub fn Targeter.flick(edit self, direction: Point) -> Change<Id>? {
   claim if result is not none { @is_on_first_turn() }
 
   // It never goes backward.
+  spec marked = (old self).anchor()?.position else (old @drawn_at) else (old @latest.aim)
   claim if result is not none {
     @current is some(held)
       and direction.normalize() is some(heading)
-      and (held.position - ((old self).anchor()?.position else @drawn_at else @latest.aim)).dot(
-        heading
-      ) > 0.0
+      and (held.position - marked).dot(heading) > 0.0
   }
 
   // It takes the best in its cone, going by where things are in the latest frame.
