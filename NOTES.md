@@ -1,17 +1,26 @@
 # Notes
 
 ## Rules that must always hold
-1. My press acts on what I was last shown, or on nothing if that's gone. It never acts on something else.
-2. Cycling takes me to everything that's still there before it takes me anywhere twice, however things move.
-3. Nothing steals my lock by scoring higher. It ends only when I end it, or when its target leaves, gets too far away or stays hidden.
+1. My press acts on what I was last shown, or on nothing if that's gone. It never acts on something else, or on something whose kind has changed since I was shown it.
+2. Cycling takes me to everything of my lock's kind that's still there before it takes me anywhere twice, however things move.
+3. Nothing steals my lock by scoring higher. It ends only when I end it, or when its target leaves, changes kind, gets too far away or stays hidden.
 4. Something passing in front of my target for a moment doesn't lose it.
 5. The suggestion doesn't flicker between things that are about as good.
 6. A flick never takes me against the direction that I flicked in, even if my target has just gone. It never takes me to something that I can't see.
 7. Whenever the target or its marker's state changes, the game is told why.
 8. Wherever the game puts something that it marks as not visible, my targeting goes on working, and my marker's position is finite.
+9. While I hold a lock, no flick, cycle or frame takes it to another kind.
 
 ## Other rules that a player would notice
-- A lost lock doesn't pass to another candidate. The best that's left is only suggested.
+- A candidate's own range replaces the settings' range for being in range, and for being inside the range and its slack. Scores use the settings' range.
+- An own range must be finite and above 0, visible or not. It's checked after the priority, and before the id.
+- With a lock, flicks and cycling go only to the lock's kind. With none, they and suggestions consider every kind.
+- Switching kinds starts from the lock's kind, or else from the kind of what a press acts on. It locks the best of the next higher kind that has something selectable, wrapping round, and never the starting kind. With no starting kind, it takes the lowest.
+- A target, or what was last displayed, is lost when its kind changes, even if it's locked or hidden. That reason outranks being out of range or hidden too long. The same id may be suggested at once.
+- A rival that changes kind keeps the time that it has led for.
+- With passing on, a lock whose target is removed or changes kind passes to the best of the kind that it had. After any other loss, or with passing off, or with none of that kind, the best that's left is only suggested.
+- Passing is a turn in the round, and isn't a display. So if what was displayed is gone, a press, `lock` and `toggle_lock` do nothing until the next display, though `release` still works.
+- Until the next display, or until I move the lock, a flick from a passed lock starts where it would with no lock. It keeps to the lock's kind, and changes nothing if it picks the lock's own target. Cycling and switching kinds treat it as any lock.
 - A suggestion gets the same grace as a lock, but a rival can still take it while it's hidden.
 - While a suggestion has no finite position, everything selectable leads it by more than the margin, whatever the priorities and weights. The switch delay still applies.
 - The grace and a rival's lead are timed from the first frame that shows them, so one slow frame can't use up either.
@@ -20,12 +29,13 @@
 - An id that was lost and comes back can't be pressed until it has been displayed again.
 - A flick starts from the lock, or else from what was last displayed. It goes by the latest frame's positions, and ignores scores.
 - With no lock, if what was last displayed has been lost, a flick starts where that marker was drawn. That holds until the next display, even if the id comes back. Cycling starts at the best instead.
-- A flick starts from the aim only if there's no lock, and nothing has been displayed yet or the last display gave no marker.
+- A flick starts from the aim only if there's no lock or a newly passed one, and nothing has been displayed yet or the last display gave no marker.
 - To a flick, a pixel to the side costs as much as two along its direction.
 - A nudge of the stick, which is back at rest before it's a flick or a slow push, needs no time to settle.
 - Cycling sweeps down each column before it moves right, and what's above its start comes last.
 - In cycling, a newcomer gets its turn before anything gets a second. One that's hidden is passed over, and keeps its place in the queue until it's back.
-- A flick, a new lock or a release starts a new round of cycling. A loss doesn't, so killing one of five leaves the other four to visit.
+- A flick, a new lock, a switch of kinds or a release starts a new round of cycling. A loss doesn't, even if the lock is passed on, so killing one of five leaves the other four to visit.
+- A round remembers turns by id, whatever the kinds.
 - Hidden candidates that are nearby keep a round alive, however long they stay hidden. A frame ends one only if nothing is inside the range and its slack.
 - If the lock is lost partway through a round, cycling skips a suggestion that has had its turn.
 - Cycling with nowhere else to go isn't a turn, and leaves the round as it was.
