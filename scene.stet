@@ -1,6 +1,6 @@
 // Checks the frame that a game supplies, and scores each of its candidates.
 import vectors { Vec2 }
-import ./settings { Settings, slack_never_shortens_the_range }
+import ./settings { Settings, slack_never_shortens_a_range }
 
 // A place or a direction on the screen, whose top left corner is (0, 0).
 pub type Point = Vec2<F64>
@@ -16,6 +16,8 @@ pub data Candidate<Id: Key + Copy + Owned> {
   priority: F64 = 0.0,
   // False if something is in the way, or it's behind the camera.
   is_visible: Bool = true,
+  // How near it has to be, if that isn't the settings' range. This doesn't affect its score.
+  range: F64? = none,
 }
 
 pub data Frame<Id: Key + Copy + Owned> {
@@ -36,6 +38,7 @@ pub type BadFrame =
   | bad_position(Int)
   | bad_distance(Int)
   | bad_priority(Int)
+  | bad_range(Int)
   | duplicate_id(Int)
 
 BadFrame is Shown {
@@ -47,6 +50,7 @@ BadFrame is Shown {
       :bad_position(index) => "candidate {index} has a position that isn't finite"
       :bad_distance(index) => "candidate {index} has a distance that's negative or isn't finite"
       :bad_priority(index) => "candidate {index} has a priority that isn't finite"
+      :bad_range(index) => "candidate {index} has a range that isn't finite and over 0"
       :duplicate_id(index) => "candidate {index} has the same id as an earlier one"
     }
   }
@@ -105,7 +109,7 @@ pub fn Scene.of_frame(frame: Frame<Id>, settings: Settings) -> Scene<Id> fails B
   claim if succeeds and settings.is_valid() {
     every _, sighting in result.sightings { sighting.is_in_slack or not sighting.is_in_range }
   } by {
-    slack_never_shortens_the_range(settings)
+    slack_never_shortens_a_range(settings)
   }
 
   if frame.elapsed < 0s { fail :negative_elapsed }
@@ -122,13 +126,17 @@ pub fn Scene.of_frame(frame: Frame<Id>, settings: Settings) -> Scene<Id> fails B
     if candidate.is_visible and not candidate.position.is_finite() { fail :bad_position(index) }
     if not is_length(candidate.distance) { fail :bad_distance(index) }
     if not candidate.priority.is_finite() { fail :bad_priority(index) }
+    if candidate.range is some(own) and not (own.is_finite() and own > 0.0) {
+      fail :bad_range(index)
+    }
 
+    range = candidate.range else settings.range
     sighting = Sighting {
       position: candidate.position,
       score: score(candidate, aim, frame.screen, settings),
       is_in_view: candidate.is_visible and is_on_screen(candidate.position, frame.screen),
-      is_in_range: candidate.distance <= settings.range,
-      is_in_slack: candidate.distance <= settings.range * (1.0 + settings.range_slack),
+      is_in_range: candidate.distance <= range,
+      is_in_slack: candidate.distance <= range * (1.0 + settings.range_slack),
     }
 
     if sightings.put(candidate.id, sighting) is not none { fail :duplicate_id(index) }
@@ -231,6 +239,7 @@ spec fn are_valid<Id: Key + Copy + Owned>(candidates: [Candidate<Id>]) -> Bool {
       and candidate.priority.is_finite()
       and candidate.distance.is_finite()
       and candidate.distance >= 0.0
+      and (if candidate.range is some(own) { 0.0 < own < F64.infinity() })
       and every earlier in 0..index { candidates[earlier].id != candidate.id }
   }
 }
@@ -248,6 +257,8 @@ pub spec fn BadFrame.is_true_of<Id: Key + Copy + Owned>(self, frame: Frame<Id>) 
       frame.candidates.get(index) is some(named) and not (0.0 <= named.distance < F64.infinity())
     :bad_priority(index) =>
       frame.candidates.get(index) is some(named) and not named.priority.is_finite()
+    :bad_range(index) =>
+      frame.candidates.get(index)?.range is some(own) and not (0.0 < own < F64.infinity())
     :duplicate_id(index) => frame.candidates.get(index) is some(named)
       and any earlier in 0..index { frame.candidates[earlier].id == named.id }
   }
@@ -257,8 +268,12 @@ pub spec fn Candidate.shows_in(self, frame: Frame<Id>) -> Bool {
   @is_visible and 0.0 <= @position.x < frame.screen.x and 0.0 <= @position.y < frame.screen.y
 }
 
+spec fn Candidate.is_in_range(self, settings: Settings) -> Bool {
+  @distance <= (@range else settings.range)
+}
+
 pub spec fn Candidate.is_near_enough_to_keep(self, settings: Settings) -> Bool {
-  @distance <= settings.range * (1.0 + settings.range_slack)
+  @distance <= (@range else settings.range) * (1.0 + settings.range_slack)
 }
 
 // The score as README.md defines it. Keep this apart from `score`, which it checks.
@@ -270,7 +285,7 @@ pub spec fn Candidate.score_in(self, frame: Frame<Id>, settings: Settings) -> F6
 }
 
 pub spec fn Candidate.is_offered_in(self, frame: Frame<Id>, settings: Settings) -> Bool {
-  @shows_in(frame) and @distance <= settings.range
+  @shows_in(frame) and @is_in_range(settings)
 }
 
 pub spec fn Frame.shows(self, id: Id) -> Bool {
@@ -351,7 +366,7 @@ spec fn describes<Id: Key + Copy + Owned>(
         and identical(sighting.position, candidate.position)
         and identical(sighting.score, candidate.score_in(frame, settings))
         and sighting.is_in_view == candidate.shows_in(frame)
-        and sighting.is_in_range == (candidate.distance <= settings.range)
+        and sighting.is_in_range == candidate.is_in_range(settings)
         and sighting.is_in_slack == candidate.is_near_enough_to_keep(settings)
     }
 }

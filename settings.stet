@@ -1,7 +1,8 @@
 // The numbers that decide how targeting feels.
 
 pub data Settings {
-  // How near a candidate has to be to become the target, in the game's own units.
+  // How near a candidate has to be to become the target, in the game's own units. A candidate
+  // may give its own range in place of this.
   range: F64,
   // How far past the range a target is kept, as a fraction of the range.
   range_slack: F64 = 0.25,
@@ -63,8 +64,8 @@ pub spec fn Settings.is_valid(self) -> Bool {
     and @switch_delay >= 0s
 }
 
-pub proof fn slack_never_shortens_the_range(settings: Settings) {
-  claim if settings.is_valid() {
-    settings.range <= settings.range * (1.0 + settings.range_slack)
+pub proof fn slack_never_shortens_a_range(settings: Settings) {
+  claim every range: F64 {
+    if settings.is_valid() and range > 0.0 { range <= range * (1.0 + settings.range_slack) }
   }
 }

@@ -42,12 +42,14 @@ fn Referee.member(self, id: Int) -> Candidate<Int>? {
   @crowd.first_where(member => member.id == id)
 }
 
+fn Referee.range_of(self, member: Candidate<Int>) -> F64 { member.range else @settings.range }
+
 fn Referee.selectable(self) -> List<Candidate<Int>> {
-  @crowd.filter(member => @is_in_view(member) and member.distance <= @settings.range)
+  @crowd.filter(member => @is_in_view(member) and member.distance <= @range_of(member))
 }
 
 fn Referee.is_too_far(self, member: Candidate<Int>) -> Bool {
-  member.distance - @settings.range > @settings.range * @settings.range_slack
+  member.distance - @range_of(member) > @range_of(member) * @settings.range_slack
 }
 
 fn Referee.loss(self, id: Int) -> targetlock.Loss? {
@@ -256,6 +258,7 @@ fn random_member(edit rng: Rng, id: Int, screen: Point, range: F64) -> Candidate
     distance: range * F64(rng.below(23)) / 16.0,
     priority: rng.float() * 0.3,
     is_visible,
+    range: if rng.chance(0.2) { range * pick(edit rng, [0.5, 2.0]) } else { none },
   }
 }
 
