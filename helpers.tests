@@ -33,10 +33,10 @@ pub fn looking_at(candidates: [Candidate<Text>], settings: Settings = usual) -> 
   targeter
 }
 
-pub fn suggested(id: Str, is_obstructed: Bool = false) -> Target<Text> {
-  Target { id, is_locked: false, is_obstructed }
+pub fn suggested(id: Str, is_obstructed: Bool = false, kind: Int = 0) -> Target<Text> {
+  Target { id, is_locked: false, is_obstructed, kind }
 }
 
-pub fn locked(id: Str, is_obstructed: Bool = false) -> Target<Text> {
-  Target { id, is_locked: true, is_obstructed }
+pub fn locked(id: Str, is_obstructed: Bool = false, kind: Int = 0) -> Target<Text> {
+  Target { id, is_locked: true, is_obstructed, kind }
 }

@@ -18,6 +18,8 @@ pub data Candidate<Id: Key + Copy + Owned> {
   is_visible: Bool = true,
   // How near it has to be, if that isn't the settings' range. This doesn't affect its score.
   range: F64? = none,
+  // What sort of thing it is, such as an enemy or a door. The game chooses the numbers.
+  kind: Int = 0,
 }
 
 pub data Frame<Id: Key + Copy + Owned> {
@@ -61,6 +63,7 @@ pub data Sighting {
   // If it's hidden, the position may not be finite, and then the score means nothing.
   position: Point,
   score: F64,
+  kind: Int,
   is_in_view: Bool,
   // Whether it's near enough to become the target.
   is_in_range: Bool,
@@ -134,6 +137,7 @@ pub fn Scene.of_frame(frame: Frame<Id>, settings: Settings) -> Scene<Id> fails B
     sighting = Sighting {
       position: candidate.position,
       score: score(candidate, aim, frame.screen, settings),
+      kind: candidate.kind,
       is_in_view: candidate.is_visible and is_on_screen(candidate.position, frame.screen),
       is_in_range: candidate.distance <= range,
       is_in_slack: candidate.distance <= range * (1.0 + settings.range_slack),
@@ -298,6 +302,10 @@ pub spec fn Frame.has_nearby(self, id: Id, settings: Settings) -> Bool {
   }
 }
 
+pub spec fn Frame.has_as(self, id: Id, kind: Int) -> Bool {
+  any candidate in @candidates { candidate.id == id and candidate.kind == kind }
+}
+
 pub spec fn Frame.has_anything_nearby(self, settings: Settings) -> Bool {
   any candidate in @candidates { candidate.is_near_enough_to_keep(settings) }
 }
@@ -365,6 +373,7 @@ spec fn describes<Id: Key + Copy + Owned>(
       sightings.get(candidate.id) is some(sighting)
         and identical(sighting.position, candidate.position)
         and identical(sighting.score, candidate.score_in(frame, settings))
+        and sighting.kind == candidate.kind
         and sighting.is_in_view == candidate.shows_in(frame)
         and sighting.is_in_range == candidate.is_in_range(settings)
         and sighting.is_in_slack == candidate.is_near_enough_to_keep(settings)

@@ -24,7 +24,12 @@ pub type StickSettings = stick.StickSettings
 pub type BadReading = stick.BadReading
 
 // What's chosen, and the state of its marker.
-pub data Target<Id: Key + Copy + Owned> { id: Id, is_locked: Bool, is_obstructed: Bool }
+pub data Target<Id: Key + Copy + Owned> {
+  id: Id,
+  is_locked: Bool,
+  is_obstructed: Bool,
+  kind: Int = 0,
+}
 
 // What to draw.
 pub data Marker<Id: Key + Copy + Owned> {
@@ -102,6 +107,7 @@ pub fn Targeter.target(self) -> Target<Id>? {
     id: current.id,
     is_locked: @is_locked,
     is_obstructed: current.hidden_for is not none,
+    kind: current.kind,
   })
 }
 
@@ -274,7 +280,9 @@ pub fn Targeter.update(edit self, frame: Frame<Id>) -> Change<Id>? fails BadFram
     (result is some(change) and change.reason is :lost(_)) != held.survives(frame, @settings)
   }
 
-  claim if succeeds and @target() is some(target) { target.is_obstructed != frame.shows(target.id) }
+  claim if succeeds and @target() is some(target) {
+    target.is_obstructed != frame.shows(target.id) and frame.has_as(target.id, target.kind)
+  }
 
   // The grace is counted from the first hidden frame.
   claim if succeeds and @target_hidden_for() is some(time) {
@@ -284,7 +292,7 @@ pub fn Targeter.update(edit self, frame: Frame<Id>) -> Change<Id>? fails BadFram
   }
 
   claim if succeeds and result is some(change) and change.reason is :lost(_) {
-    change.to?.id != change.from?.id
+    change.to?.id != change.from?.id or change.to?.kind != change.from?.kind
   }
 
   // A suggestion that's still there gives way only to a rival whose lead has lasted.
@@ -522,16 +530,23 @@ spec fn reports<Id: Key + Copy + Owned>(
 // Whether an update's reason is what really happened. The player's reasons never are.
 spec fn Change.is_explained_by(self, frame: Frame<Id>, settings: Settings) -> Bool {
   before = @from else return @reason is :found
-  is_same = @to is some(after) and after.id == before.id and after.is_locked == before.is_locked
+  is_same = @to is some(after) and after == Target { ..before, is_obstructed: after.is_obstructed }
   match @reason {
     :outscored => not before.is_locked and @to is some(rival) and rival.id != before.id
     :obstructed => is_same and @to?.is_obstructed == true
     :revealed => is_same and @to?.is_obstructed == false
     :lost(:removed) => every each in frame.candidates { each.id != before.id }
-    :lost(:out_of_range) => any each in frame.candidates {
-      each.id == before.id and not each.is_near_enough_to_keep(settings)
+    :lost(:changed_kind) => any each in frame.candidates {
+      each.id == before.id and each.kind != before.kind
     }
-    :lost(:hidden_too_long) => frame.has_nearby(before.id, settings) and not frame.shows(before.id)
+    :lost(:out_of_range) => any each in frame.candidates {
+      each.id == before.id
+        and each.kind == before.kind
+        and not each.is_near_enough_to_keep(settings)
+    }
+    :lost(:hidden_too_long) => frame.has_as(before.id, before.kind)
+      and frame.has_nearby(before.id, settings)
+      and not frame.shows(before.id)
     :found | :locked | :released | :flicked | :cycled => false
   }
 }

@@ -4,13 +4,15 @@ import ./settings { Settings }
 
 pub data Track<Id: Key + Copy + Owned> {
   id: Id,
+  // This never changes, since a candidate that changes kind is lost.
+  kind: Int,
   // The last finite position that it was given.
   position: Point,
   // The time since the first frame that it was hidden in, or none if it's in view.
   hidden_for: Duration? = none,
 }
 
-pub type Loss = removed | out_of_range | hidden_too_long
+pub type Loss = removed | out_of_range | hidden_too_long | changed_kind
 pub type Followed<Id: Key + Copy + Owned> = kept(Track<Id>) | lost(Loss)
 
 pub fn Followed.track(self) -> Track<Id>? {
@@ -21,7 +23,8 @@ pub fn Followed.track(self) -> Track<Id>? {
 pub fn Track.start(scene: Scene<Id>, id: Id) -> Track<Id> {
   proved require scene.can_select(id)
 
-  Track { id, position: scene.sightings[id].position }
+  sighting = scene.sightings[id]
+  Track { id, kind: sighting.kind, position: sighting.position }
 }
 
 pub fn Track.follow(self, scene: Scene<Id>, elapsed: Duration, grace: Duration) -> Followed<Id> {
@@ -30,17 +33,22 @@ pub fn Track.follow(self, scene: Scene<Id>, elapsed: Duration, grace: Duration) 
     (track.hidden_for is none) == scene.sightings[@id].is_in_view
   }
 
-  claim if result is :kept(track) { track.id == @id and track.is_true_to(scene) }
+  claim if result is :kept(track) {
+    track.id == @id and track.kind == @kind and track.is_true_to(scene)
+  }
 
   sighting = scene.sightings.get(@id) else return :lost(:removed)
+  if sighting.kind != @kind { return :lost(:changed_kind) }
   if not sighting.is_in_slack { return :lost(:out_of_range) }
-  if sighting.is_in_view { return :kept(Track { id: @id, position: sighting.position }) }
+  if sighting.is_in_view {
+    return :kept(Track { id: @id, kind: @kind, position: sighting.position })
+  }
 
   // The first hidden frame counts for nothing, so that one slow frame can't use up the grace.
   hidden_for = if @hidden_for is some(time) { time + elapsed } else { 0s }
   if hidden_for >= grace { return :lost(:hidden_too_long) }
   position = if sighting.position.is_finite() { sighting.position } else { @position }
-  :kept(Track { id: @id, position, hidden_for })
+  :kept(Track { id: @id, kind: @kind, position, hidden_for })
 }
 
 // Returns the fraction of the grace that hasn't been used.
@@ -50,10 +58,11 @@ pub fn Track.grace_left(self, grace: Duration) -> F64 {
 }
 
 // Whether this is where the scene has the candidate, unless it's hidden there with no finite
-// position, and is hidden just if it's hidden there.
+// position, and is of the same kind, and is hidden just if it's hidden there.
 pub spec fn Track.is_true_to(self, scene: Scene<Id>) -> Bool {
   scene.sightings.get(@id) is some(sighting)
     and (if sighting.position.is_finite() { identical(@position, sighting.position) })
+    and @kind == sighting.kind
     and (@hidden_for is none) == sighting.is_in_view
 }
 
@@ -68,6 +77,7 @@ pub spec fn Track.survives(self, frame: Frame<Id>, settings: Settings) -> Bool {
 
   any candidate in frame.candidates {
     candidate.id == @id
+      and candidate.kind == @kind
       and candidate.is_near_enough_to_keep(settings)
       and (is_in_grace or candidate.shows_in(frame))
   }

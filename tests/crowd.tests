@@ -15,6 +15,8 @@ type Referee {
   hidden_since: Map<Int, Duration> = Map(),
   // The last finite position that each candidate was given.
   places: Map<Int, Point> = Map(),
+  // The candidates whose kind the latest frame changed.
+  transformed: List<Int> = [],
   // When each candidate began to lead the suggestion by the margin.
   leading_since: Map<Int, Duration> = Map(),
   // The target, going only by the changes that were reported.
@@ -54,6 +56,7 @@ fn Referee.is_too_far(self, member: Candidate<Int>) -> Bool {
 
 fn Referee.loss(self, id: Int) -> targetlock.Loss? {
   member = @member(id) else return :removed
+  if @transformed.has(id) { return :changed_kind }
   if @is_too_far(member) { return :out_of_range }
   if @hidden_since.get(id) is some(since) and @now - since >= @settings.grace {
     return :hidden_too_long
@@ -62,8 +65,10 @@ fn Referee.loss(self, id: Int) -> targetlock.Loss? {
   none
 }
 
+fn Referee.kind_of(self, id: Int) -> Int { @member(id)?.kind else panic("it isn't in the crowd") }
+
 fn Referee.as_target(self, id: Int, is_locked: Bool) -> Target<Int> {
-  Target { id, is_locked, is_obstructed: @hidden_since.has(id) }
+  Target { id, is_locked, is_obstructed: @hidden_since.has(id), kind: @kind_of(id) }
 }
 
 fn Referee.best_of(self, members: [Candidate<Int>]) -> Target<Int>? {
@@ -78,7 +83,7 @@ fn Referee.expect_move(edit self, change: Change<Int>?, to: Target<Int>?, reason
   }
 
   expect change == Change { from: @told, to, reason }
-  if to?.id != @told?.id or to?.is_locked == true { @leading_since.clear() }
+  if reason is :lost(_) or to?.id != @told?.id or to?.is_locked == true { @leading_since.clear() }
   if reason is :locked | :released | :flicked { @last_turn.clear() }
   if reason is :locked | :flicked | :cycled and to is some(target) { @record_turn(target.id) }
   @told = to
@@ -95,6 +100,10 @@ fn Referee.record_turn(edit self, id: Int) {
 }
 
 fn Referee.observe(edit self, frame: Frame<Int>) {
+  @transformed = frame.candidates
+    .filter(member => @member(member.id) is some(before) and before.kind != member.kind)
+    .map(member => member.id)
+
   @crowd = frame.candidates
   @screen = frame.screen
   @aim = frame.aim else vec2(@screen.x / 2.0, @screen.y / 2.0)
@@ -247,7 +256,13 @@ fn random_place(edit rng: Rng, screen: Point) -> Point {
 const not_finite = [F64.infinity(), -F64.infinity(), 0.0 / 0.0]
 
 // Something that isn't visible may have no finite x, or y, or either.
-fn random_member(edit rng: Rng, id: Int, screen: Point, range: F64) -> Candidate<Int> {
+fn random_member(
+  edit rng: Rng,
+  id: Int,
+  screen: Point,
+  range: F64,
+  kinds: [Int],
+) -> Candidate<Int> {
   is_visible = rng.below(5) > 0
   var position = random_place(edit rng, screen)
   if not is_visible and rng.chance(0.3) { position.x = pick(edit rng, not_finite) }
@@ -259,12 +274,13 @@ fn random_member(edit rng: Rng, id: Int, screen: Point, range: F64) -> Candidate
     priority: rng.float() * 0.3,
     is_visible,
     range: if rng.chance(0.2) { range * pick(edit rng, [0.5, 2.0]) } else { none },
+    kind: pick(edit rng, kinds),
   }
 }
 
 // Some of the crowd move, some leave and some arrive, and they're listed in a new order. Now and
 // then the window is resized.
-fn next_frame(edit rng: Rng, previous: Frame<Int>, range: F64) -> Frame<Int> {
+fn next_frame(edit rng: Rng, previous: Frame<Int>, range: F64, kinds: [Int]) -> Frame<Int> {
   screen = if rng.chance(0.02) { pick(edit rng, screens) } else { previous.screen }
   var aim = previous.aim
   if rng.chance(0.1) {
@@ -275,7 +291,7 @@ fn next_frame(edit rng: Rng, previous: Frame<Int>, range: F64) -> Frame<Int> {
   for id in 0..crowd_size {
     roll = rng.below(30)
     if roll < 4 {
-      candidates.push(random_member(edit rng, id, screen, range))
+      candidates.push(random_member(edit rng, id, screen, range, kinds))
     } else if roll > 4
         and previous.candidates.first_where(member => member.id == id) is some(member) {
       candidates.push(member)
@@ -288,7 +304,7 @@ fn next_frame(edit rng: Rng, previous: Frame<Int>, range: F64) -> Frame<Int> {
 
 type Move = update | display | lock | release | toggle_lock | flick | cycle
 
-fn play(seed: u64, moves: [Move]) {
+fn play(seed: u64, moves: [Move], kinds: [Int] = [0]) {
   var rng = random.new(seed)
   settings = random_settings(edit rng)
   var targeter = Targeter<Int>.new(settings), referee = Referee { settings }
@@ -296,7 +312,7 @@ fn play(seed: u64, moves: [Move]) {
   for _ in 0..300 {
     match moves[rng.below(moves.size)] {
       :update => {
-        frame = next_frame(edit rng, frame, settings.range)
+        frame = next_frame(edit rng, frame, settings.range, kinds)
         referee.observe(frame)
         referee.check_update(targeter.update(frame))
       }
@@ -328,4 +344,11 @@ test "the rules hold for a player who mostly watches" (seed: u64) {
 
 test "the rules hold for a player who only cycles" (seed: u64) {
   play(seed, [:update, :update, :display, :cycle])
+}
+
+// One kind is common, so that it often has several members.
+const mixed_kinds = [0, 0, 0, 0, 1, 1, Int.min_value(), Int.max_value()]
+
+test "the rules hold among several kinds" (seed: u64) {
+  play(seed, [:update, :update, :display, :lock, :release, :toggle_lock], mixed_kinds)
 }
