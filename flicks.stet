@@ -8,18 +8,19 @@ const sideways_cost = 2.0
 // with it. Scores play no part, or a flick would jump over the neighbor that the player is after.
 pub fn choose<Id: Key + Copy + Owned>(
   scene: Scene<Id>,
+  only_kind: Int?,
   origin: Point,
   direction: Point,
   degrees: F64,
 ) -> Id? {
   claim if result is some(id) {
-    is_best(scene, id, origin, direction, degrees)
+    is_best(scene, only_kind, id, origin, direction, degrees)
   } else {
-    not has_choice(scene, origin, direction, degrees)
+    not has_choice(scene, only_kind, origin, direction, degrees)
   }
 
   heading = try direction.normalize()
-  scene.cheapest((_, sighting) => {
+  scene.cheapest(only_kind, (_, sighting) => {
     offset = sighting.position - origin
     ahead = offset.dot(heading)
     aside = offset.cross(heading).abs()
@@ -46,27 +47,31 @@ spec fn cost(offset: Point, direction: Point, degrees: F64) -> F64? {
 // Whether anything that's selectable is in the cone.
 pub spec fn has_choice<Id: Key + Copy + Owned>(
   scene: Scene<Id>,
+  only_kind: Int?,
   origin: Point,
   direction: Point,
   degrees: F64,
 ) -> Bool {
   any _, sighting in scene.sightings {
-    sighting.is_selectable() and cost(sighting.position - origin, direction, degrees) is not none
+    sighting.is_selectable(only_kind)
+      and cost(sighting.position - origin, direction, degrees) is not none
   }
 }
 
 // Whether this candidate is selectable and in the cone, and no other such one costs less.
 pub spec fn is_best<Id: Key + Copy + Owned>(
   scene: Scene<Id>,
+  only_kind: Int?,
   id: Id,
   origin: Point,
   direction: Point,
   degrees: F64,
 ) -> Bool {
-  scene.can_select(id)
+  scene.can_select(id, only_kind)
     and cost(scene.sightings[id].position - origin, direction, degrees) is some(lowest)
     and every _, other in scene.sightings {
-      if other.is_selectable() and cost(other.position - origin, direction, degrees) is some(paid) {
+      if other.is_selectable(only_kind)
+          and cost(other.position - origin, direction, degrees) is some(paid) {
         not (paid < lowest)
       }
     }

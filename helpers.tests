@@ -33,6 +33,13 @@ pub fn looking_at(candidates: [Candidate<Text>], settings: Settings = usual) -> 
   targeter
 }
 
+// Cycles some number of times, and returns the ids that it went to, or a dot where it didn't move.
+pub fn cycled(edit targeter: Targeter<Text>, times: Int) -> Text {
+  var visits = ""
+  for _ in 0..times { visits.add(targeter.cycle()?.to?.id else ".") }
+  visits
+}
+
 pub fn suggested(id: Str, is_obstructed: Bool = false, kind: Int = 0) -> Target<Text> {
   Target { id, is_locked: false, is_obstructed, kind }
 }

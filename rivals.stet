@@ -57,7 +57,7 @@ pub fn Rivals.advance(
   }
 
   @leads = leads
-  scene.cheapest((id, sighting) => {
+  scene.cheapest(none, (id, sighting) => {
     lead = try @leads.get(id)
     if lead >= settings.switch_delay { some(-sighting.score) } else { none }
   })

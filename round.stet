@@ -16,15 +16,15 @@ pub fn Round.new() -> Round<Id> { Round { visited: [] } }
 // Returns the selectable candidate whose turn is next. Those that haven't had one come first,
 // starting with `start` and sweeping right from it, or with the best if there's no start. After
 // those comes the one that has waited longest.
-pub fn Round.next(self, scene: Scene<Id>, start: Track<Id>?) -> Id? {
-  claim if result is some(id) { scene.can_select(id) }
+pub fn Round.next(self, scene: Scene<Id>, only_kind: Int?, start: Track<Id>?) -> Id? {
+  claim if result is some(id) { scene.can_select(id, only_kind) }
   claim every waiting: Id {
-    if scene.can_select(waiting) { result is some(id) and not @owes_turn(waiting, id) }
+    if scene.can_select(waiting, only_kind) { result is some(id) and not @owes_turn(waiting, id) }
   }
 
   visited = Set.of(@visited)
   newcomer = if start is some(from) {
-    scene.cheapest((id, sighting) => {
+    scene.cheapest(only_kind, (id, sighting) => {
       if visited.has(id) {
         none
       } else {
@@ -32,10 +32,14 @@ pub fn Round.next(self, scene: Scene<Id>, start: Track<Id>?) -> Id? {
       }
     })
   } else {
-    scene.cheapest((id, sighting) => if visited.has(id) { none } else { some(-sighting.score) })
+    scene.cheapest(only_kind, (id, sighting) => if visited.has(id) {
+      none
+    } else {
+      some(-sighting.score)
+    })
   }
 
-  newcomer else @visited.first_where(id => scene.can_select(id))
+  newcomer else @visited.first_where(id => scene.can_select(id, only_kind))
 }
 
 // Orders the screen from left to right and then downward, beginning at `start` and wrapping around.

@@ -71,8 +71,11 @@ pub data Sighting {
   is_in_slack: Bool,
 } where position.is_finite() or not is_in_view
 
-// Whether it can become the target.
-pub fn Sighting.is_selectable(self) -> Bool { @is_in_view and @is_in_range }
+// Whether it can become the target. Here and elsewhere, `only_kind` leaves out every other kind,
+// unless it's none.
+pub fn Sighting.is_selectable(self, only_kind: Int? = none) -> Bool {
+  @is_in_view and @is_in_range and (only_kind is none or only_kind == @kind)
+}
 
 // A frame that has been checked and scored. Its sightings are in the order of the candidates.
 pub data Scene<Id: Key + Copy + Owned> { aim: Point, sightings: Map<Id, Sighting> }
@@ -168,8 +171,8 @@ fn score<Id: Key + Copy + Owned>(
   candidate.priority - settings.aim_weight * off_aim - settings.distance_weight * remoteness
 }
 
-pub fn Scene.can_select(self, id: Id) -> Bool {
-  @sightings.get(id) is some(sighting) and sighting.is_selectable()
+pub fn Scene.can_select(self, id: Id, only_kind: Int? = none) -> Bool {
+  @sightings.get(id) is some(sighting) and sighting.is_selectable(only_kind)
 }
 
 // Whether nothing is near enough to keep, hidden or not.
@@ -179,32 +182,43 @@ pub fn Scene.is_deserted(self) -> Bool { not @sightings.any((_, sighting) => sig
 // whose cost is none is left out.
 pub fn Scene.cheapest<Id: Key + Copy + Owned, Cost: Ordered + Plain>(
   self,
+  only_kind: Int?,
   cost_of: pure fn(Id, Sighting) -> Cost?,
 ) -> Id? {
-  claim if result is some(id) { @can_select(id) and cost_of(id, @sightings[id]) is not none }
+  claim if result is some(id) {
+    @can_select(id, only_kind) and cost_of(id, @sightings[id]) is not none
+  }
+
   claim every id, sighting in @sightings {
-    if sighting.is_selectable() and cost_of(id, sighting) is not none { result is not none }
+    if sighting.is_selectable(only_kind) and cost_of(id, sighting) is not none {
+      result is not none
+    }
   }
 
   claim if result is some(id) and cost_of(id, @sightings[id]) is some(lowest) {
     every other, sighting in @sightings {
-      if sighting.is_selectable() and cost_of(other, sighting) is some(cost) { not (cost < lowest) }
+      if sighting.is_selectable(only_kind) and cost_of(other, sighting) is some(cost) {
+        not (cost < lowest)
+      }
     }
   }
 
   var best: (Id, Cost)? = none
   for id, sighting in @sightings {
     invariant if best is some((leader, lowest)) {
-      @can_select(leader) and identical(cost_of(leader, @sightings[leader]), some(lowest))
+      @can_select(leader, only_kind)
+        and identical(cost_of(leader, @sightings[leader]), some(lowest))
     }
 
     invariant every other, seen in @sightings {
-      if not _rest.has(other) and seen.is_selectable() and cost_of(other, seen) is some(cost) {
+      if not _rest.has(other)
+          and seen.is_selectable(only_kind)
+          and cost_of(other, seen) is some(cost) {
         best is some((_, lowest)) and not (cost < lowest)
       }
     }
 
-    if not sighting.is_selectable() { continue }
+    if not sighting.is_selectable(only_kind) { continue }
     cost = cost_of(id, sighting) else continue
     if best is some((_, lowest)) and not (cost < lowest) { continue }
     best = (id, cost)
@@ -221,7 +235,7 @@ pub fn Scene.best(self) -> Id? {
     every id: Id { not @can_select(id) }
   }
 
-  @cheapest((_, sighting) => some(-sighting.score))
+  @cheapest(none, (_, sighting) => some(-sighting.score))
 }
 
 // The rest is for claims.

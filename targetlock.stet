@@ -185,12 +185,15 @@ pub fn Targeter.toggle_lock(edit self) -> Change<Id>? {
 }
 
 // Locks the candidate that lies in a direction on the screen from the marker, even one whose target
-// has been lost, or from the aim if there's no marker. If nothing lies that way, nothing changes.
+// has been lost, or from the aim if there's no marker. A lock keeps to its kind. If nothing lies
+// that way, nothing changes.
 pub fn Targeter.flick(edit self, direction: Point) -> Change<Id>? {
+  spec kind = (old self).locked_kind()
+
   claim reports(result, (old self).target(), @target())
   claim @press() == (old self).press()
   claim if result is some(change) {
-    change.reason is :flicked and @locked_id() is some(id) and @can_select(id)
+    change.reason is :flicked and @locked_id() is some(id) and @latest.can_select(id, kind)
   }
 
   claim if (old self).is_up_to_date() and result is none { identical(self, old self) }
@@ -207,37 +210,39 @@ pub fn Targeter.flick(edit self, direction: Point) -> Change<Id>? {
   // It takes the best in its cone, going by where things are in the latest frame.
   spec start = (old self).flick_origin()
   claim if (old self).is_up_to_date() {
-    if flicks.has_choice(@latest, start, direction, @settings.flick_degrees) {
+    if flicks.has_choice(@latest, kind, start, direction, @settings.flick_degrees) {
       @locked_id() is some(id)
-        and flicks.is_best(@latest, id, start, direction, @settings.flick_degrees)
+        and flicks.is_best(@latest, kind, id, start, direction, @settings.flick_degrees)
     } else {
       result is none
     }
   }
 
   origin = @anchor()?.position else @drawn_at else @latest.aim
-  choice = try flicks.choose(@latest, origin, direction, @settings.flick_degrees)
+  choice = try flicks.choose(@latest, @locked_kind(), origin, direction, @settings.flick_degrees)
   @lock_onto(Track.start(@latest, choice), :flicked)
 }
 
-// Locks the next candidate in turn. With no lock, that's the displayed suggestion, unless it has
-// had its turn. A round of turns outlasts a lost target, and any other change by the player ends
-// it.
+// Locks the next candidate of the lock's kind in turn. With no lock, any kind will do, and it's the
+// displayed suggestion unless that has had its turn. A round of turns outlasts a lost target, and
+// any other change by the player ends it.
 pub fn Targeter.cycle(edit self) -> Change<Id>? {
+  spec kind = (old self).locked_kind()
+
   claim reports(result, (old self).target(), @target())
   claim @press() == (old self).press()
   claim if result is some(change) {
-    change.reason is :cycled and @locked_id() is some(id) and @can_select(id)
+    change.reason is :cycled and @locked_id() is some(id) and @latest.can_select(id, kind)
   }
 
   claim if result is none { identical(self, old self) }
 
   // It moves whenever there's somewhere to go.
   claim every id: Id {
-    if @can_select(id) and (old self).locked_id() != id { result is not none }
+    if @latest.can_select(id, kind) and (old self).locked_id() != id { result is not none }
   }
 
-  choice = try @cycling.next(@latest, @anchor())
+  choice = try @cycling.next(@latest, @locked_kind(), @anchor())
 
   // Staying put isn't a turn.
   if @locked_id() == choice { return none }
@@ -429,6 +434,10 @@ fn Targeter.anchor(self) -> Track<Id>? {
 
 fn Targeter.locked_id(self) -> Id? {
   if @is_locked { @current?.id } else { none }
+}
+
+fn Targeter.locked_kind(self) -> Int? {
+  if @is_locked { @current?.kind } else { none }
 }
 
 fn Targeter.change_from(self, before: Target<Id>?, reason: Reason) -> Change<Id>? {

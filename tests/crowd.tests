@@ -50,6 +50,11 @@ fn Referee.selectable(self) -> List<Candidate<Int>> {
   @crowd.filter(member => @is_in_view(member) and member.distance <= @range_of(member))
 }
 
+// Returns what a flick or cycling may go to.
+fn Referee.reachable(self) -> List<Candidate<Int>> {
+  @selectable().filter(member => @locked_id() is none or @told?.kind == member.kind)
+}
+
 fn Referee.is_too_far(self, member: Candidate<Int>) -> Bool {
   member.distance - @range_of(member) > @range_of(member) * @settings.range_slack
 }
@@ -90,9 +95,9 @@ fn Referee.expect_move(edit self, change: Change<Int>?, to: Target<Int>?, reason
 }
 
 fn Referee.record_turn(edit self, id: Int) {
-  // Nothing gets another turn while one that's selectable hasn't had a turn since.
+  // Nothing gets another turn while one that could be reached hasn't had a turn since.
   if @last_turn.get(id) is some(previous) {
-    expect @selectable().all(member => @last_turn.get(member.id) is some(turn) and turn >= previous)
+    expect @reachable().all(member => @last_turn.get(member.id) is some(turn) and turn >= previous)
   }
 
   @turns += 1
@@ -180,7 +185,7 @@ fn Referee.check_flick(edit self, change: Change<Int>?, direction: Point) {
   origin = @start().map(id => @places[id]) else @drawn_at else @aim
 
   cosine = @settings.flick_degrees.to_radians().cos()
-  in_cone = @selectable().filter(member => {
+  in_cone = @reachable().filter(member => {
     offset = member.position - origin
     offset.dot(direction) > cosine * offset.length() * direction.length()
   })
@@ -197,9 +202,9 @@ fn Referee.check_flick(edit self, change: Change<Int>?, direction: Point) {
 }
 
 fn Referee.whose_turn(self) -> Int? {
-  newcomers = @selectable().filter(member => not @last_turn.has(member.id))
+  newcomers = @reachable().filter(member => not @last_turn.has(member.id))
   if newcomers.is_empty() {
-    return @selectable().min_by(member => @last_turn[member.id])?.id
+    return @reachable().min_by(member => @last_turn[member.id])?.id
   }
 
   start = @start() else return @best_of(newcomers)?.id
@@ -219,7 +224,7 @@ fn Referee.whose_turn(self) -> Int? {
 }
 
 fn Referee.check_cycle(edit self, change: Change<Int>?) {
-  others = @selectable().filter(member => @locked_id() != member.id)
+  others = @reachable().filter(member => @locked_id() != member.id)
   expect (change is none) == others.is_empty()
   id = change?.to?.id else return
   expect others.any(member => member.id == id)
@@ -349,6 +354,8 @@ test "the rules hold for a player who only cycles" (seed: u64) {
 // One kind is common, so that it often has several members.
 const mixed_kinds = [0, 0, 0, 0, 1, 1, Int.min_value(), Int.max_value()]
 
-test "the rules hold among several kinds" (seed: u64) {
-  play(seed, [:update, :update, :display, :lock, :release, :toggle_lock], mixed_kinds)
+test "the rules hold among several kinds" (seed: u64) { play(seed, Move.all, mixed_kinds) }
+
+test "the rules hold for a player who only cycles among several kinds" (seed: u64) {
+  play(seed, [:update, :update, :display, :cycle], mixed_kinds)
 }

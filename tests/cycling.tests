@@ -1,18 +1,11 @@
 import targetlock { Change, Targeter }
 import vectors { vec2 }
-import ../helpers { at, frame, hidden, locked, looking_at, suggested, usual }
+import ../helpers { at, cycled, frame, hidden, locked, looking_at, suggested, usual }
 
 const a = at("a", 100.0)
 const b = at("b", 400.0)
 const c = at("c", 500.0)
 const d = at("d", 700.0)
-
-// Cycles some number of times, and returns the ids that it went to, or a dot where it didn't move.
-fn cycled(edit targeter: Targeter<Text>, times: Int) -> Text {
-  var visits = ""
-  for _ in 0..times { visits.add(targeter.cycle()?.to?.id else ".") }
-  visits
-}
 
 test "cycling locks the suggestion, and then sweeps right and wraps around" {
   var targeter = looking_at([d, b, a, c])
