@@ -6,7 +6,7 @@ import ./targetlock {
 
 // Anything that a game can do with a Targeter.
 pub type Call = update(Frame<Int>) | display | input(Input)
-pub type Input = lock | release | toggle_lock | flick(Point) | cycle
+pub type Input = lock | release | toggle_lock | flick(Point) | cycle | switch_kind
 
 fn Input.send_to(self, edit targeter: Targeter<Int>) -> Change<Int>? {
   match self {
@@ -15,6 +15,7 @@ fn Input.send_to(self, edit targeter: Targeter<Int>) -> Change<Int>? {
     :toggle_lock => targeter.toggle_lock()
     :flick(direction) => targeter.flick(direction)
     :cycle => targeter.cycle()
+    :switch_kind => targeter.switch_kind()
   }
 }
 

@@ -106,8 +106,8 @@ pub fn Scene.of_frame(frame: Frame<Id>, settings: Settings) -> Scene<Id> fails B
   }
 
   claim if succeeds {
-    every id: Id {
-      if result.favors(id) { frame.favors(id, settings) }
+    every id: Id, only_kind: Int? {
+      if result.favors(id, only_kind) { frame.favors(id, only_kind, settings) }
     }
   }
 
@@ -228,14 +228,25 @@ pub fn Scene.cheapest<Id: Key + Copy + Owned, Cost: Ordered + Plain>(
 }
 
 // Returns the selectable candidate that has the highest score.
-pub fn Scene.best(self) -> Id? {
+pub fn Scene.best(self, only_kind: Int? = none) -> Id? {
   claim if result is some(id) {
-    @favors(id)
+    @favors(id, only_kind)
   } else {
-    every id: Id { not @can_select(id) }
+    every id: Id { not @can_select(id, only_kind) }
   }
 
-  @cheapest(none, (_, sighting) => some(-sighting.score))
+  @cheapest(only_kind, (_, sighting) => some(-sighting.score))
+}
+
+// Returns the next kind above `start` that has a selectable candidate, wrapping around to the
+// lowest. It's never `start` itself. With no start, it's the lowest.
+pub fn Scene.kind_after(self, start: Int?) -> Int? {
+  example = try @cheapest(none, (_, sighting) => {
+    has_wrapped = start is some(kind) and sighting.kind < kind
+    if start == sighting.kind { none } else { some((has_wrapped, sighting.kind)) }
+  })
+
+  @sightings[example].kind
 }
 
 // The rest is for claims.
@@ -285,6 +296,8 @@ pub spec fn BadFrame.is_true_of<Id: Key + Copy + Owned>(self, frame: Frame<Id>) 
 pub spec fn Candidate.shows_in(self, frame: Frame<Id>) -> Bool {
   @is_visible and 0.0 <= @position.x < frame.screen.x and 0.0 <= @position.y < frame.screen.y
 }
+
+pub spec fn Candidate.is_of(self, only_kind: Int?) -> Bool { (only_kind else @kind) == @kind }
 
 spec fn Candidate.is_in_range(self, settings: Settings) -> Bool {
   @distance <= (@range else settings.range)
@@ -349,9 +362,9 @@ pub spec fn Frame.puts_ahead(self, rival: Id, holder: Id, settings: Settings) ->
   }
 }
 
-pub spec fn Scene.favors(self, id: Id) -> Bool {
-  @can_select(id) and every _, other in @sightings {
-    if other.is_selectable() { not (other.score > @sightings[id].score) }
+pub spec fn Scene.favors(self, id: Id, only_kind: Int?) -> Bool {
+  @can_select(id, only_kind) and every _, other in @sightings {
+    if other.is_selectable(only_kind) { not (other.score > @sightings[id].score) }
   }
 }
 
@@ -363,10 +376,10 @@ pub spec fn Scene.puts_ahead(self, rival: Id, holder: Id, settings: Settings) ->
 }
 
 // Whether nothing that can be selected scores higher than this candidate.
-pub spec fn Frame.favors(self, id: Id, settings: Settings) -> Bool {
+pub spec fn Frame.favors(self, id: Id, only_kind: Int?, settings: Settings) -> Bool {
   every chosen in @candidates {
     every other in @candidates {
-      if chosen.id == id and other.is_offered_in(self, settings) {
+      if chosen.id == id and other.is_offered_in(self, settings) and other.is_of(only_kind) {
         not (other.score_in(self, settings) > chosen.score_in(self, settings))
       }
     }

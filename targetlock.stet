@@ -58,6 +58,7 @@ pub type Reason =
   | released
   | flicked
   | cycled
+  | switched_kind
 
 // One player's choice of target.
 pub type Targeter<Id: Key + Copy + Owned> {
@@ -249,6 +250,20 @@ pub fn Targeter.cycle(edit self) -> Change<Id>? {
   @lock_onto(Track.start(@latest, choice), :cycled)
 }
 
+// Locks the best candidate of the next higher kind that has anything selectable, wrapping around to
+// the lowest. It starts from the lock's kind, or else from the kind of what a press acts on, or
+// else goes to the lowest. If there's no other kind to go to, nothing changes.
+pub fn Targeter.switch_kind(edit self) -> Change<Id>? {
+  claim reports(result, (old self).target(), @target())
+  claim @press() == (old self).press()
+  claim if result is some(change) { change.reason is :switched_kind and @is_on_first_turn() }
+  claim if result is none { identical(self, old self) }
+
+  kind = try @latest.kind_after(@anchor()?.kind)
+  choice = try @latest.best(kind)
+  @lock_onto(Track.start(@latest, choice), :switched_kind)
+}
+
 // Takes in a frame. One that's refused changes nothing.
 pub fn Targeter.update(edit self, frame: Frame<Id>) -> Change<Id>? fails BadFrame {
   claim succeeds == frame.is_valid()
@@ -325,7 +340,7 @@ pub fn Targeter.update(edit self, frame: Frame<Id>) -> Change<Id>? fails BadFram
   // With no target to keep, the best candidate is suggested, if there is one.
   claim if succeeds and not ((old @current) is some(held) and held.survives(frame, @settings)) {
     if @target() is some(target) {
-      frame.offers(target.id, @settings) and frame.favors(target.id, @settings)
+      frame.offers(target.id, @settings) and frame.favors(target.id, none, @settings)
     } else {
       every id: Id { not frame.offers(id, @settings) }
     }
@@ -506,7 +521,7 @@ spec fn Targeter.is_on_first_turn(self) -> Bool {
 spec fn Targeter.suggests_the_best(self) -> Bool {
   not @is_locked
     and if @current is some(held) {
-      @latest.favors(held.id)
+      @latest.favors(held.id, none)
     } else {
       every id: Id { not @can_select(id) }
     }
@@ -556,6 +571,6 @@ spec fn Change.is_explained_by(self, frame: Frame<Id>, settings: Settings) -> Bo
     :lost(:hidden_too_long) => frame.has_as(before.id, before.kind)
       and frame.has_nearby(before.id, settings)
       and not frame.shows(before.id)
-    :found | :locked | :released | :flicked | :cycled => false
+    :found | :locked | :released | :flicked | :cycled | :switched_kind => false
   }
 }

@@ -89,8 +89,11 @@ fn Referee.expect_move(edit self, change: Change<Int>?, to: Target<Int>?, reason
 
   expect change == Change { from: @told, to, reason }
   if reason is :lost(_) or to?.id != @told?.id or to?.is_locked == true { @leading_since.clear() }
-  if reason is :locked | :released | :flicked { @last_turn.clear() }
-  if reason is :locked | :flicked | :cycled and to is some(target) { @record_turn(target.id) }
+  if reason is :locked | :released | :flicked | :switched_kind { @last_turn.clear() }
+  if reason is :locked | :flicked | :cycled | :switched_kind and to is some(target) {
+    @record_turn(target.id)
+  }
+
   @told = to
 }
 
@@ -232,6 +235,14 @@ fn Referee.check_cycle(edit self, change: Change<Int>?) {
   @expect_move(change, @as_target(id, true), :cycled)
 }
 
+fn Referee.check_switch(edit self, change: Change<Int>?) {
+  start = @start().map(id => @kind_of(id))
+  kinds = @selectable().map(member => member.kind).filter(kind => start != kind).sorted()
+  next = kinds.first_where(kind => start is some(from) and kind > from) else kinds.first()
+  best = @best_of(@selectable().filter(member => next == member.kind))
+  @expect_move(change, best.map(target => @as_target(target.id, true)) else @told, :switched_kind)
+}
+
 fn pick<T: Copy>(edit rng: Rng, choices: [T]) -> T { choices[rng.below(choices.size)] }
 
 // Each setting is sometimes its default, and sometimes the least that it can be.
@@ -307,7 +318,7 @@ fn next_frame(edit rng: Rng, previous: Frame<Int>, range: F64, kinds: [Int]) -> 
   Frame { elapsed: 75ms * rng.below(6), screen, aim, candidates }
 }
 
-type Move = update | display | lock | release | toggle_lock | flick | cycle
+type Move = update | display | lock | release | toggle_lock | flick | cycle | switch_kind
 
 fn play(seed: u64, moves: [Move], kinds: [Int] = [0]) {
   var rng = random.new(seed)
@@ -334,6 +345,7 @@ fn play(seed: u64, moves: [Move], kinds: [Int] = [0]) {
         referee.check_flick(targeter.flick(direction), direction)
       }
       :cycle => referee.check_cycle(targeter.cycle())
+      :switch_kind => referee.check_switch(targeter.switch_kind())
     }
 
     expect targeter.target() == referee.told
