@@ -5,13 +5,12 @@
 import ./scene { Point, Scene }
 import ./track { Track }
 
-// The candidates that have had a turn, with the most recent last.
-pub type Round<Id: Key + Copy + Owned> { visited: List<Id> }
-  claim every i in 0..@visited.size {
-    every j in 0..i { @visited[i] != @visited[j] }
-  }
+// The number of each candidate's latest turn, and how many turns there have been. A round can hold
+// far more ids than the crowd does, so nothing here may go through them all.
+pub type Round<Id: Key + Copy + Owned> { last_turn: Map<Id, Int>, turns: Int }
+  claim every _, turn in @last_turn { turn <= @turns }
 
-pub fn Round.new() -> Round<Id> { Round { visited: [] } }
+pub fn Round.new() -> Round<Id> { Round { last_turn: Map(), turns: 0 } }
 
 // Returns the selectable candidate whose turn is next. Those that haven't had one come first,
 // starting with `start` and sweeping right from it, or with the best if there's no start. After
@@ -22,24 +21,23 @@ pub fn Round.next(self, scene: Scene<Id>, only_kind: Int?, start: Track<Id>?) ->
     if scene.can_select(waiting, only_kind) { result is some(id) and not @owes_turn(waiting, id) }
   }
 
-  visited = Set.of(@visited)
   newcomer = if start is some(from) {
     scene.cheapest(only_kind, (id, sighting) => {
-      if visited.has(id) {
+      if @last_turn.has(id) {
         none
       } else {
         some((id != from.id, sweep_order(from.position, sighting.position)))
       }
     })
   } else {
-    scene.cheapest(only_kind, (id, sighting) => if visited.has(id) {
+    scene.cheapest(only_kind, (id, sighting) => if @last_turn.has(id) {
       none
     } else {
       some(-sighting.score)
     })
   }
 
-  newcomer else @visited.first_where(id => scene.can_select(id, only_kind))
+  newcomer else scene.cheapest(only_kind, (id, _) => @last_turn.get(id))
 }
 
 // Orders the screen from left to right and then downward, beginning at `start` and wrapping around.
@@ -57,18 +55,22 @@ pub fn Round.visit(edit self, id: Id) {
     if (old self).owes_turn(waiting, served) and id != waiting { @owes_turn(waiting, served) }
   }
 
-  if @visited.find(id) is some(index) { _ = @visited.remove(index) }
-  @visited.push(id)
+  @turns += 1
+  @last_turn[id] = @turns
 }
 
 // The rest is for claims.
 
-pub spec fn Round.turns(self) -> [Id] { @visited }
-pub spec fn Round.ends_with(self, id: Id) -> Bool { @visited.last() == id }
+pub spec fn Round.is_empty(self) -> Bool { @last_turn.is_empty() }
+pub spec fn Round.has_only(self, id: Id) -> Bool { @last_turn.has(id) and @last_turn.size == 1 }
+
+// Whether the latest turn was this candidate's.
+pub spec fn Round.ends_with(self, id: Id) -> Bool {
+  @last_turn.get(id) is some(latest)
+    and every other, turn in @last_turn { other == id or turn < latest }
+}
 
 // Whether `served` has had a turn, and `waiting` hasn't had one since.
 pub spec fn Round.owes_turn(self, waiting: Id, served: Id) -> Bool {
-  any i in 0..@visited.size {
-    @visited[i] == served and every later in i..@visited.size { @visited[later] != waiting }
-  }
+  @last_turn.get(served) is some(turn) and if @last_turn.get(waiting) is some(own) { own < turn }
 }

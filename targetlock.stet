@@ -157,7 +157,7 @@ pub fn Targeter.release(edit self) -> Change<Id>? {
   claim @locked_id() is none and @target()?.id == (old self).target()?.id
   claim if result is some(change) { change.reason is :released }
   claim if result is none { identical(self, old self) }
-  claim if result is not none { @cycling.turns().is_empty() }
+  claim if result is not none { @cycling.is_empty() }
 
   if not @is_locked { return none }
   before = @target()
@@ -175,7 +175,7 @@ pub fn Targeter.toggle_lock(edit self) -> Change<Id>? {
   claim if result is not none { @target()?.id == @press() }
   claim if result is some(change) {
     if (old self).locked_id() == @press() {
-      change.reason is :released and @locked_id() is none and @cycling.turns().is_empty()
+      change.reason is :released and @locked_id() is none and @cycling.is_empty()
     } else {
       change.reason is :locked and @locked_id() == @press() and @is_on_first_turn()
     }
@@ -351,7 +351,7 @@ pub fn Targeter.update(edit self, frame: Frame<Id>) -> Change<Id>? fails BadFram
     if frame.has_anything_nearby(@settings) {
       identical(@cycling, old @cycling)
     } else {
-      @cycling.turns().is_empty()
+      @cycling.is_empty()
     }
   }
 
@@ -515,7 +515,7 @@ pub spec fn Targeter.owes_turn(self, waiting: Id, served: Id) -> Bool {
 
 // Whether a new round of cycling has begun with the lock.
 spec fn Targeter.is_on_first_turn(self) -> Bool {
-  @locked_id() is some(id) and @cycling.turns() == [id]
+  @locked_id() is some(id) and @cycling.has_only(id)
 }
 
 spec fn Targeter.suggests_the_best(self) -> Bool {
