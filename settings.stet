@@ -1,4 +1,4 @@
-// The numbers that decide how targeting feels.
+// The choices that decide how targeting feels.
 
 pub data Settings {
   // How near a candidate has to be to become the target, in the game's own units. A candidate
@@ -18,6 +18,8 @@ pub data Settings {
   switch_delay: Duration = 150ms,
   // How far to either side of a flick's direction a candidate may lie.
   flick_degrees: F64 = 60.0,
+  // Whether a lock passes to the best of its kind when its target is removed or changes kind.
+  passes_lock: Bool = false,
 }
 
 pub data BadSetting { name: Text, must_be: Text }

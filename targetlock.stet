@@ -51,7 +51,8 @@ pub type Reason =
   | obstructed
   // The target came back into view.
   | revealed
-  // The target is gone. The best that's left, if any, is suggested in the same change.
+  // The target is gone. In the same change, the lock is passed on if it can be, or else the best
+  // that's left, if any, is suggested.
   | lost(Loss)
   // The rest are the player's doing.
   | locked
@@ -408,7 +409,13 @@ fn Targeter.advance(edit self, elapsed: Duration) -> Reason {
 
   match current.follow(@latest, elapsed, @settings.grace) {
     :lost(loss) => {
-      @suggest(@latest.best())
+      can_pass = @settings.passes_lock and @is_locked and loss is :removed | :changed_kind
+      if can_pass and @latest.best(current.kind) is some(heir) {
+        @pass_lock_to(heir)
+      } else {
+        @suggest(@latest.best())
+      }
+
       :lost(loss)
     }
     :kept(kept) => {
@@ -429,6 +436,13 @@ fn Targeter.suggest(edit self, choice: Id?) {
   @current = choice.map(id => Track.start(@latest, id))
   @is_locked = false
   @rivals = Rivals.new()
+}
+
+fn Targeter.pass_lock_to(edit self, heir: Id) {
+  proved require @is_locked and @can_select(heir)
+
+  @cycling.visit(heir)
+  @current = Track.start(@latest, heir)
 }
 
 fn Targeter.lock_onto(edit self, take choice: Track<Id>, reason: Reason) -> Change<Id>? {

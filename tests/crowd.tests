@@ -90,21 +90,20 @@ fn Referee.expect_move(edit self, change: Change<Int>?, to: Target<Int>?, reason
   expect change == Change { from: @told, to, reason }
   if reason is :lost(_) or to?.id != @told?.id or to?.is_locked == true { @leading_since.clear() }
   if reason is :locked | :released | :flicked | :switched_kind { @last_turn.clear() }
-  if reason is :locked | :flicked | :cycled | :switched_kind and to is some(target) {
-    @record_turn(target.id)
+  if reason is :cycled and to is some(target) { @expect_fair_turn(target.id) }
+  if reason is not :obstructed | :revealed and to is some(target) and target.is_locked {
+    @turns += 1
+    @last_turn[target.id] = @turns
   }
 
   @told = to
 }
 
-fn Referee.record_turn(edit self, id: Int) {
+fn Referee.expect_fair_turn(self, id: Int) {
   // Nothing gets another turn while one that could be reached hasn't had a turn since.
   if @last_turn.get(id) is some(previous) {
     expect @reachable().all(member => @last_turn.get(member.id) is some(turn) and turn >= previous)
   }
-
-  @turns += 1
-  @last_turn[id] = @turns
 }
 
 fn Referee.observe(edit self, frame: Frame<Int>) {
@@ -128,9 +127,7 @@ fn Referee.observe(edit self, frame: Frame<Int>) {
 
 fn Referee.check_update(edit self, change: Change<Int>?) {
   before = @told else return @expect_move(change, @best_of(@selectable()), :found)
-  if @loss(before.id) is some(loss) {
-    return @expect_move(change, @best_of(@selectable()), :lost(loss))
-  }
+  if @loss(before.id) is some(loss) { return @check_loss(change, before, loss) }
 
   if not before.is_locked {
     holder = @member(before.id) else panic("it isn't lost")
@@ -147,6 +144,17 @@ fn Referee.check_update(edit self, change: Change<Int>?) {
 
   held = @as_target(before.id, before.is_locked)
   @expect_move(change, held, if held.is_obstructed { :obstructed } else { :revealed })
+}
+
+fn Referee.check_loss(edit self, change: Change<Int>?, lost: Target<Int>, loss: targetlock.Loss) {
+  heir = @best_of(@selectable().filter(member => member.kind == lost.kind))
+  is_denied =
+    not @settings.passes_lock or not lost.is_locked or loss is :out_of_range | :hidden_too_long
+  if is_denied or heir is none {
+    return @expect_move(change, @best_of(@selectable()), :lost(loss))
+  }
+
+  @expect_move(change, heir.map(target => @as_target(target.id, true)), :lost(loss))
 }
 
 fn Referee.check_display(edit self, marker: Marker<Int>?) {
@@ -246,7 +254,7 @@ fn Referee.check_switch(edit self, change: Change<Int>?) {
 fn pick<T: Copy>(edit rng: Rng, choices: [T]) -> T { choices[rng.below(choices.size)] }
 
 // Each setting is sometimes its default, and sometimes the least that it can be.
-fn random_settings(edit rng: Rng) -> Settings {
+fn random_settings(edit rng: Rng, passes_lock: Bool) -> Settings {
   Settings {
     range: pick(edit rng, [0.5, 10.0, 3000.0]),
     range_slack: pick(edit rng, [0.0, 0.125, 0.25]),
@@ -256,6 +264,7 @@ fn random_settings(edit rng: Rng) -> Settings {
     switch_margin: pick(edit rng, [0.0, 0.1, 0.4]),
     switch_delay: pick(edit rng, [0s, 150ms, 600ms]),
     flick_degrees: pick(edit rng, [20.0, 60.0, 90.0]),
+    passes_lock,
   }
 }
 
@@ -320,9 +329,9 @@ fn next_frame(edit rng: Rng, previous: Frame<Int>, range: F64, kinds: [Int]) -> 
 
 type Move = update | display | lock | release | toggle_lock | flick | cycle | switch_kind
 
-fn play(seed: u64, moves: [Move], kinds: [Int] = [0]) {
+fn play(seed: u64, moves: [Move], kinds: [Int] = [0], passes_lock: Bool = false) {
   var rng = random.new(seed)
-  settings = random_settings(edit rng)
+  settings = random_settings(edit rng, passes_lock)
   var targeter = Targeter<Int>.new(settings), referee = Referee { settings }
   var frame = Frame<Int> { elapsed: 0s, screen: pick(edit rng, screens), candidates: [] }
   for _ in 0..300 {
@@ -370,4 +379,8 @@ test "the rules hold among several kinds" (seed: u64) { play(seed, Move.all, mix
 
 test "the rules hold for a player who only cycles among several kinds" (seed: u64) {
   play(seed, [:update, :update, :display, :cycle], mixed_kinds)
+}
+
+test "the rules hold for a player who only cycles, with passing on" (seed: u64) {
+  play(seed, [:update, :update, :display, :cycle], mixed_kinds, passes_lock: true)
 }
