@@ -67,6 +67,8 @@ pub type Targeter<Id: Key + Copy + Owned> {
   latest: Scene<Id>,
   current: Track<Id>? = none,
   is_locked: Bool = false,
+  // Whether the lock, if there is one, was passed on and hasn't been displayed or moved since.
+  is_newly_passed: Bool = false,
   rivals: Rivals<Id> = Rivals.new(),
   cycling: Round<Id> = Round.new(),
   // What the player last saw, until it's lost. The target may have moved on since.
@@ -125,6 +127,7 @@ pub fn Targeter.display(edit self) -> Marker<Id>? {
 
   @displayed = @current
   @drawn_at = @current?.position
+  @is_newly_passed = false
   current = try @current
   Marker {
     target: try @target(),
@@ -220,8 +223,11 @@ pub fn Targeter.flick(edit self, direction: Point) -> Change<Id>? {
     }
   }
 
-  origin = @anchor()?.position else @drawn_at else @latest.aim
+  // The player can't know where a newly passed lock is.
+  seen = if @is_newly_passed { @displayed?.position } else { @anchor()?.position }
+  origin = seen else @drawn_at else @latest.aim
   choice = try flicks.choose(@latest, @locked_kind(), origin, direction, @settings.flick_degrees)
+  if @locked_id() == choice { return none }
   @lock_onto(Track.start(@latest, choice), :flicked)
 }
 
@@ -443,6 +449,7 @@ fn Targeter.pass_lock_to(edit self, heir: Id) {
 
   @cycling.visit(heir)
   @current = Track.start(@latest, heir)
+  @is_newly_passed = true
 }
 
 fn Targeter.lock_onto(edit self, take choice: Track<Id>, reason: Reason) -> Change<Id>? {
@@ -451,12 +458,13 @@ fn Targeter.lock_onto(edit self, take choice: Track<Id>, reason: Reason) -> Chan
   @cycling.visit(choice.id)
   @current = choice
   @is_locked = true
+  @is_newly_passed = false
   @rivals = Rivals.new()
   @change_from(before, reason)
 }
 
-// Returns where the player believes that the marker is. They know of a lock as soon as they make
-// it, but of a suggestion only once it has been displayed.
+// Returns what the player's inputs start from. They know of a lock as soon as they make it, but of
+// a suggestion only once it has been displayed.
 fn Targeter.anchor(self) -> Track<Id>? {
   if @is_locked { @current } else { @displayed }
 }

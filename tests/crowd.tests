@@ -22,6 +22,8 @@ type Referee {
   // The target, going only by the changes that were reported.
   told: Target<Int>? = none,
   seen: Int? = none,
+  // Whether the latest lock was passed on, and there's been no display since.
+  is_surprised: Bool = false,
   // Where the latest display put the marker.
   drawn_at: Point? = none,
   // The number of each one's latest turn in this round, and how many turns there have been.
@@ -92,6 +94,7 @@ fn Referee.expect_move(edit self, change: Change<Int>?, to: Target<Int>?, reason
   if reason is :locked | :released | :flicked | :switched_kind { @last_turn.clear() }
   if reason is :cycled and to is some(target) { @expect_fair_turn(target.id) }
   if reason is not :obstructed | :revealed and to is some(target) and target.is_locked {
+    @is_surprised = reason is :lost(_)
     @turns += 1
     @last_turn[target.id] = @turns
   }
@@ -159,6 +162,7 @@ fn Referee.check_loss(edit self, change: Change<Int>?, lost: Target<Int>, loss: 
 
 fn Referee.check_display(edit self, marker: Marker<Int>?) {
   @seen = @told?.id
+  @is_surprised = false
   @drawn_at = marker?.position
   expect marker?.target == @told
   drawn = marker else return
@@ -193,7 +197,8 @@ fn flick_cost(offset: Point, direction: Point) -> F64 {
 }
 
 fn Referee.check_flick(edit self, change: Change<Int>?, direction: Point) {
-  origin = @start().map(id => @places[id]) else @drawn_at else @aim
+  start = if @is_surprised { @seen } else { @start() }
+  origin = start.map(id => @places[id]) else @drawn_at else @aim
 
   cosine = @settings.flick_degrees.to_radians().cos()
   in_cone = @reachable().filter(member => {
@@ -201,8 +206,14 @@ fn Referee.check_flick(edit self, change: Change<Int>?, direction: Point) {
     offset.dot(direction) > cosine * offset.length() * direction.length()
   })
 
-  expect (change is none) == in_cone.is_empty()
-  id = change?.to?.id else return
+  if in_cone.is_empty() {
+    expect change is none
+    return
+  }
+
+  // A flick into a cone that isn't empty changes nothing only by picking a passed lock's target.
+  expect change is not none or @is_surprised
+  id = change?.to?.id else @locked_id() else panic("the flick went nowhere")
   place = @member(id)?.position else panic("it isn't in the crowd")
   expect in_cone.first_where(member => member.position == place)?.id == id
 
@@ -383,4 +394,12 @@ test "the rules hold for a player who only cycles among several kinds" (seed: u6
 
 test "the rules hold for a player who only cycles, with passing on" (seed: u64) {
   play(seed, [:update, :update, :display, :cycle], mixed_kinds, passes_lock: true)
+}
+
+test "the rules hold for a player who tries everything, with passing on" (seed: u64) {
+  play(seed, Move.all, mixed_kinds, passes_lock: true)
+}
+
+test "the rules hold for a player who flicks through a fight" (seed: u64) {
+  play(seed, [:update, :update, :update, :display, :flick, :flick], mixed_kinds, passes_lock: true)
 }

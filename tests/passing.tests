@@ -1,6 +1,6 @@
 import targetlock { Candidate, Change, Settings, Targeter }
 import ../helpers { cycled, frame, hidden, locked, looking_at, suggested, usual }
-import ./room { a, b, c, door, locked_in, loot, p, q, room, room_with, show, thing }
+import ./room { a, b, c, door, left, locked_in, loot, p, q, right, room, room_with, show, thing }
 
 const passing = Settings { ..usual, passes_lock: true }
 
@@ -67,4 +67,79 @@ test "passing counts as a turn, and the round goes on" {
   _ = targeter.display()
   expect show(edit targeter, [a, b_at_500, d, p])?.to == locked("a")
   expect cycled(edit targeter, 3) == "dba"
+}
+
+const boss = thing("a", 700.0, priority: 1.0)
+const middle = thing("b", 400.0)
+const between = thing("c", 550.0)
+const beyond = thing("d", 780.0)
+const chest = thing("p", 740.0, loot)
+const survivors = [middle, between, beyond, chest]
+
+// Returns a targeter whose lock was drawn at x = 700, and has just passed to b at x = 400.
+fn after_a_kill(remaining: [Candidate<Text>] = survivors) -> Targeter<Text> {
+  var targeter = locked_in([boss, middle, between, beyond, chest], passing)
+  expect show(edit targeter, remaining)?.to == locked("b")
+  targeter
+}
+
+test "a flick from a passed lock starts where the marker was drawn, and keeps to its kind" {
+  var targeter = after_a_kill()
+  (direction, id) = each((right, "d"), (left, "c"))
+  expect targeter.flick(direction) == Change { from: locked("b"), to: locked(id), reason: :flicked }
+}
+
+test "once a passed lock has been displayed, a flick starts from it" {
+  var targeter = after_a_kill()
+  _ = targeter.display()
+  expect targeter.flick(right)?.to == locked("c")
+}
+
+test "a flick that picks a passed lock's own target changes nothing" {
+  var targeter = after_a_kill([middle, beyond, chest])
+  expect targeter.flick(left) is none and targeter.target() == locked("b")
+
+  // It doesn't end the round, so a, which has had its turn, comes last.
+  _ = show(edit targeter, [boss, middle, between, beyond, chest])
+  if each(true, false) {
+    expect cycled(edit targeter, 3) == "cda"
+  } else {
+    expect targeter.flick(right)?.to == locked("d")
+  }
+}
+
+test "once the player has moved a passed lock, a flick starts from the lock" {
+  var targeter = after_a_kill()
+  change = if each(true, false) { targeter.flick(left) } else { targeter.cycle() }
+  expect change?.to == locked("c")
+  expect targeter.flick(left)?.to == locked("b")
+}
+
+test "a flick starts where the marker was drawn however often the lock has passed since" {
+  var targeter = after_a_kill()
+  expect show(edit targeter, [between, thing("e", 600.0), beyond])?.to == locked("c")
+  expect show(edit targeter, [between, thing("e", 600.0), beyond]) is none
+  expect targeter.flick(right)?.to == locked("d")
+}
+
+test "a flick from a passed lock starts from what was displayed, if that's still there" {
+  var targeter = locked_in([a, b, c, p], passing)
+  expect targeter.switch_kind()?.to == locked("p", kind: loot)
+  crowd = [thing("a", 650.0), q, thing("r", 600.0, loot), thing("s", 700.0, loot)]
+  expect show(edit targeter, crowd)?.to == locked("q", kind: loot)
+  expect targeter.flick(right)?.to == locked("s", kind: loot) and targeter.press() == "a"
+}
+
+test "a flick from a passed lock starts from the aim, if nothing has been displayed" {
+  var targeter = Targeter<Text>.new(passing)
+  _ = show(edit targeter, [a])
+  _ = targeter.cycle()
+  crowd = [thing("boss", 700.0, priority: 1.0), between]
+  expect show(edit targeter, crowd)?.to == locked("boss")
+  expect targeter.flick(right)?.to == locked("c")
+}
+
+test "switching kinds starts from a passed lock's kind" {
+  var targeter = after_a_kill()
+  expect targeter.switch_kind()?.to == locked("p", kind: loot)
 }
