@@ -25,7 +25,8 @@ spec fn is_time_since(count: Duration?, since: Int?, now: Int) -> Bool {
 }
 
 // In any game, the lock, the suggestion and the press each hold on to a candidate exactly until
-// it's gone. That's judged from the frames alone, by a clock that the package never sees.
+// it's gone, or has changed kind. That's judged from the frames alone, by a clock that the package
+// never sees.
 pub fn a_target_lasts_until_it_is_gone(
   settings: Settings,
   watched: Int,
@@ -34,7 +35,7 @@ pub fn a_target_lasts_until_it_is_gone(
   claim result
 
   var targeter = Targeter<Int>.new(settings) catch _ { return proof_only(true) }
-  spec var has_held = true, is_pressable = false
+  spec var has_held = true, is_pressable = false, shown_as = 0
   spec var now = 0, hidden_since: Int? = none
   for call in calls {
     invariant has_held and identical(targeter.settings, settings)
@@ -42,6 +43,7 @@ pub fn a_target_lasts_until_it_is_gone(
     invariant if targeter.can_select(watched) { hidden_since is none }
     invariant if is_pressable {
       is_time_since(targeter.displayed_hidden_for(), hidden_since, now)
+        and targeter.displayed_kind() == shown_as
     }
 
     invariant if targeter.target()?.id == watched {
@@ -57,15 +59,17 @@ pub fn a_target_lasts_until_it_is_gone(
         spec is_gone = not frame.has_nearby(watched, settings)
           or (hidden_since is some(since) and now - since >= settings.grace.micros())
 
-        spec is_pressable = is_pressable and not is_gone
+        spec is_pressable = is_pressable and not is_gone and frame.has_as(watched, shown_as)
         spec has_held = has_held
-          and if before?.id == watched {
-            ends_as_it_should(before, targeter.target(), change?.reason, is_gone)
+          and if before is some(held) and held.id == watched {
+            is_lost = is_gone or not frame.has_as(watched, held.kind)
+            ends_as_it_should(held, targeter.target(), change?.reason, is_lost, settings)
           }
       }
       :display => {
         marker = targeter.display()
         spec is_pressable = marker?.target.id == watched
+        spec shown_as = marker?.target.kind else 0
       }
       :input(input) => _ = input.send_to(edit targeter)
     }
@@ -74,17 +78,23 @@ pub fn a_target_lasts_until_it_is_gone(
   proof_only(has_held and (targeter.press() == watched) == is_pressable)
 }
 
-// A target that's gone is lost. Any other stays, unless it's a suggestion and is outscored.
+// A target that's gone is lost, and leaves a lock only by passing one on. Any other stays, unless
+// it's a suggestion and is outscored.
 spec fn ends_as_it_should(
-  before: Target<Int>?,
+  before: Target<Int>,
   after: Target<Int>?,
   reason: Reason?,
   is_gone: Bool,
+  settings: Settings,
 ) -> Bool {
   match reason {
-    some(:lost(_)) => is_gone and after?.id != before?.id and after?.is_locked != true
-    some(:outscored) => not is_gone and before?.is_locked == false
-    else => not is_gone and after?.id == before?.id and after?.is_locked == before?.is_locked
+    some(:lost(loss)) => is_gone
+      and (after?.id != before.id or after?.kind != before.kind)
+      and if after?.is_locked == true {
+        settings.passes_lock and before.is_locked and loss is :removed | :changed_kind
+      }
+    some(:outscored) => not is_gone and not before.is_locked
+    else => not is_gone and after?.id == before.id and after?.is_locked == before.is_locked
   }
 }
 
@@ -93,11 +103,12 @@ spec fn ends_as_it_should(
 pub fn a_lock_outlasts_a_brief_obstruction(
   edit targeter: Targeter<Int>,
   id: Int,
+  kind: Int,
   frames: [Frame<Int>],
 ) {
-  proved require targeter.target() == Target { id, is_locked: true, is_obstructed: false }
+  proved require targeter.target() == Target { id, is_locked: true, is_obstructed: false, kind }
   proved require every frame in frames {
-    frame.is_valid() and frame.has_nearby(id, targeter.settings)
+    frame.is_valid() and frame.has_nearby(id, targeter.settings) and frame.has_as(id, kind)
   }
 
   proved require frames.sum(frame => frame.elapsed.micros()) < targeter.settings.grace.micros()
@@ -106,6 +117,7 @@ pub fn a_lock_outlasts_a_brief_obstruction(
 
   for index, frame in frames {
     invariant targeter.target() is some(target) and target.id == id and target.is_locked
+    invariant targeter.target()?.kind == kind
     invariant (targeter.target_hidden_for() else 0s).micros()
       <= frames[..index].sum(each => each.elapsed.micros())
 
@@ -115,7 +127,8 @@ pub fn a_lock_outlasts_a_brief_obstruction(
 
 // In any game, a rival takes the suggestion only once it has led by more than the margin on every
 // frame for the whole delay, and the suggestion never outlasts such a lead. So the marker can't
-// flicker: nothing is outscored until it has been the suggestion for at least the delay.
+// flicker: nothing is outscored until it has been the suggestion for at least the delay. One that
+// changes kind is lost, so it's a new suggestion even if it's suggested again at once.
 pub fn the_suggestion_is_steady(settings: Settings, rival: Int, calls: [Call]) -> ProofOnly<Bool> {
   claim result
 
@@ -129,6 +142,7 @@ pub fn the_suggestion_is_steady(settings: Settings, rival: Int, calls: [Call]) -
     invariant suggested_since <= (leading_since else now) <= now
 
     spec before = targeter.suggested_id()
+    spec var is_new = false
     match call {
       :update(frame) => {
         change = targeter.update(frame) catch _ { continue }
@@ -137,15 +151,16 @@ pub fn the_suggestion_is_steady(settings: Settings, rival: Int, calls: [Call]) -
         spec leading_since = if is_ahead { some(leading_since else now) } else { none }
         spec is_due = leading_since is some(since) and now - since >= delay
         spec has_won = change?.reason == :outscored and targeter.suggested_id() == rival
+        spec is_new = change?.reason == :lost(:changed_kind)
         spec is_steady = is_steady
           and (if has_won { is_due and now - suggested_since >= delay })
-          and (if is_due { targeter.suggested_id() != before })
+          and (if is_due { is_new or targeter.suggested_id() != before })
       }
       :display => _ = targeter.display()
       :input(input) => _ = input.send_to(edit targeter)
     }
 
-    spec is_new = targeter.suggested_id() != before
+    spec is_new = is_new or targeter.suggested_id() != before
     spec suggested_since = if is_new { now } else { suggested_since }
     spec leading_since = if is_new { none } else { leading_since }
   }
@@ -153,13 +168,24 @@ pub fn the_suggestion_is_steady(settings: Settings, rival: Int, calls: [Call]) -
   proof_only(is_steady)
 }
 
+// Returns the candidate that an update says that it has passed the lock to, if any.
+spec fn heir_in(change: Change<Int>?) -> Int? {
+  if change?.reason is some(:lost(_)) and change?.to?.is_locked == true {
+    change?.to?.id
+  } else {
+    none
+  }
+}
+
 // In any game, cycling doesn't come back to `served` in the same round while `waiting` is
-// selectable and hasn't had a turn since, wherever either of them has been in between. Only the
-// player or a frame with nothing nearby, hidden or not, can end the round.
+// selectable, is of the lock's kind if there's a lock, and hasn't had a turn since, wherever and
+// whatever either of them has been in between. Being passed the lock is a turn. Only the player or
+// a frame with nothing nearby, hidden or not, can end the round.
 pub fn cycling_is_fair(
   settings: Settings,
   waiting: Int,
   served: Int,
+  kind: Int,
   calls: [Call],
 ) -> ProofOnly<Bool> {
   claim result
@@ -168,21 +194,28 @@ pub fn cycling_is_fair(
   spec var is_fair = true, is_owed = false, is_selectable = false
   for call in calls {
     invariant is_fair and identical(targeter.settings, settings)
-    invariant if is_selectable { targeter.can_select(waiting) }
+    invariant if is_selectable {
+      targeter.can_select(waiting) and targeter.kind_of(waiting) == kind
+    }
+
     invariant if is_owed { targeter.owes_turn(waiting, served) }
 
     match call {
       :update(frame) => {
-        _ = targeter.update(frame) catch _ { continue }
-        spec is_selectable = frame.offers(waiting, settings)
-        spec is_owed = is_owed and frame.has_anything_nearby(settings)
+        change = targeter.update(frame) catch _ { continue }
+        spec is_selectable = frame.offers(waiting, settings) and frame.has_as(waiting, kind)
+        spec turn = heir_in(change)
+        spec was_owed = is_owed and frame.has_anything_nearby(settings)
+        spec is_owed = turn != waiting and (turn == served or was_owed)
       }
       :display => _ = targeter.display()
       :input(input) => {
         change = input.send_to(edit targeter) else continue
         spec turn = if change.reason is :released { none } else { change.to?.id }
         spec was_owed = is_owed and change.reason is :cycled
-        spec is_fair = is_fair and not (turn == served and was_owed and is_selectable)
+        spec is_eligible =
+          is_selectable and (change.from?.is_locked != true or change.from?.kind == kind)
+        spec is_fair = is_fair and not (turn == served and was_owed and is_eligible)
         spec is_owed = turn != waiting and (turn == served or was_owed)
       }
     }
@@ -262,7 +295,8 @@ pub fn a_target_stays_at_its_last_finite_position(
   }
 
   spec target = targeter.target()
-  spec start = if target?.is_locked == true { target?.id } else { targeter.press() }
+  spec is_known = target?.is_locked == true and not targeter.has_newly_passed_lock()
+  spec start = if is_known { target?.id } else { targeter.press() }
   proof_only(is_right and if start == watched { identical(some(targeter.flick_origin()), place) })
 }
 

@@ -48,7 +48,7 @@ fn sweep_order(start: Point, position: Point) -> (Bool, F64, F64) {
 
 // Records a turn.
 pub fn Round.visit(edit self, id: Id) {
-  claim @ends_with(id)
+  claim @adds_turn_to(old self, id)
 
   // A turn that's owed stays owed until it's taken, even to one that has to be passed over.
   claim every waiting: Id, served: Id {
@@ -68,6 +68,13 @@ pub spec fn Round.has_only(self, id: Id) -> Bool { @last_turn.has(id) and @last_
 pub spec fn Round.ends_with(self, id: Id) -> Bool {
   @last_turn.get(id) is some(latest)
     and every other, turn in @last_turn { other == id or turn < latest }
+}
+
+// Whether this is the round `before`, with one more turn, which was this candidate's.
+pub spec fn Round.adds_turn_to(self, before: Round<Id>, id: Id) -> Bool {
+  @ends_with(id) and every other: Id {
+    other == id or @last_turn.get(other) == before.last_turn.get(other)
+  }
 }
 
 // Whether `served` has had a turn, and `waiting` hasn't had one since.

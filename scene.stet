@@ -343,6 +343,12 @@ pub spec fn Frame.offers(self, id: Id, settings: Settings) -> Bool {
   }
 }
 
+pub spec fn Frame.offers_kind(self, kind: Int, settings: Settings) -> Bool {
+  any candidate in @candidates {
+    candidate.kind == kind and candidate.is_offered_in(self, settings)
+  }
+}
+
 pub spec fn Frame.finite_position_of(self, id: Id) -> Point? {
   @candidates.first_where(each => each.id == id and each.position.is_finite())?.position
 }

@@ -119,7 +119,7 @@ pub fn Targeter.target(self) -> Target<Id>? {
 pub fn Targeter.display(edit self) -> Marker<Id>? {
   claim result?.target == @target() and @target() == (old self).target()
   claim @press() == result?.target.id and identical(@drawn_at, result?.position)
-  claim identical(@cycling, old @cycling)
+  claim identical(@cycling, old @cycling) and not @has_newly_passed_lock()
   claim if (old self).is_up_to_date() and result is some(marker) {
     @position_of(marker.target.id) is some(given)
       and if given.is_finite() { identical(given, marker.position) }
@@ -205,7 +205,7 @@ pub fn Targeter.flick(edit self, direction: Point) -> Change<Id>? {
   claim if result is not none { @is_on_first_turn() }
 
   // It never goes backward.
-  spec marked = (old self).anchor()?.position else (old @drawn_at) else (old @latest.aim)
+  spec marked = (old self).flick_start()?.position else (old @drawn_at) else (old @latest.aim)
   claim if result is not none {
     @current is some(held)
       and direction.normalize() is some(heading)
@@ -273,6 +273,9 @@ pub fn Targeter.switch_kind(edit self) -> Change<Id>? {
 
 // Takes in a frame. One that's refused changes nothing.
 pub fn Targeter.update(edit self, frame: Frame<Id>) -> Change<Id>? fails BadFrame {
+  spec is_kept = (old @current) is some(held) and held.survives(frame, old @settings)
+  spec is_passed = (old self).passes_lock_in(frame)
+
   claim succeeds == frame.is_valid()
   claim if fails problem { problem.is_true_of(frame) }
   claim if succeeds {
@@ -291,14 +294,22 @@ pub fn Targeter.update(edit self, frame: Frame<Id>) -> Change<Id>? fails BadFram
       }
   }
 
-  // A lock lasts exactly as long as its target does, and no frame makes a new one.
+  // A lock lasts exactly as long as its target does, and no frame makes a new one but by passing.
+  claim if succeeds and not is_passed {
+    @locked_id() == if is_kept { (old self).locked_id() } else { none }
+  }
+
+  // It passes to the best of the kind that it had, and that's a turn.
+  claim if succeeds and is_passed {
+    @locked_id() is some(heir)
+      and @locked_kind() == (old self).locked_kind()
+      and frame.offers(heir, @settings)
+      and frame.favors(heir, (old self).locked_kind(), @settings)
+      and @cycling.adds_turn_to(old @cycling, heir)
+  }
+
   claim if succeeds {
-    @locked_id()
-      == if (old @current) is some(held) and held.survives(frame, @settings) {
-        (old self).locked_id()
-      } else {
-        none
-      }
+    @has_newly_passed_lock() == (is_passed or (is_kept and (old self).has_newly_passed_lock()))
   }
 
   // The reason is true of the frame, and a target is reported as lost exactly when it's gone.
@@ -323,8 +334,8 @@ pub fn Targeter.update(edit self, frame: Frame<Id>) -> Change<Id>? fails BadFram
   }
 
   // A suggestion that's still there gives way only to a rival whose lead has lasted.
-  claim if succeeds and (old @current) is some(held) and held.survives(frame, @settings) {
-    @target()?.id == held.id or result?.reason == :outscored
+  claim if succeeds and is_kept {
+    @target()?.id == (old self).target()?.id or result?.reason == :outscored
   }
 
   claim if succeeds {
@@ -341,11 +352,12 @@ pub fn Targeter.update(edit self, frame: Frame<Id>) -> Change<Id>? fails BadFram
   claim if succeeds {
     identical(@latest.aim, frame.aim_point()) and every candidate in frame.candidates {
       identical(@position_of(candidate.id), some(candidate.position))
+        and @kind_of(candidate.id) == candidate.kind
     }
   }
 
-  // With no target to keep, the best candidate is suggested, if there is one.
-  claim if succeeds and not ((old @current) is some(held) and held.survives(frame, @settings)) {
+  // With no target to keep and no lock to pass, the best candidate is suggested, if there is one.
+  claim if succeeds and not is_kept and not is_passed {
     if @target() is some(target) {
       frame.offers(target.id, @settings) and frame.favors(target.id, none, @settings)
     } else {
@@ -354,7 +366,7 @@ pub fn Targeter.update(edit self, frame: Frame<Id>) -> Change<Id>? fails BadFram
   }
 
   // A round of cycling goes on for as long as anything is nearby, even if it's all hidden.
-  claim if succeeds {
+  claim if succeeds and not is_passed {
     if frame.has_anything_nearby(@settings) {
       identical(@cycling, old @cycling)
     } else {
@@ -388,12 +400,28 @@ pub fn Targeter.update(edit self, frame: Frame<Id>) -> Change<Id>? fails BadFram
 // Moves the target on to the latest scene. It returns the reason that applies if that changed it.
 fn Targeter.advance(edit self, elapsed: Duration) -> Reason {
   spec followed = old @current.map(held => held.follow(@latest, elapsed, @settings.grace))
+  spec kind = (old self).locked_kind()
+  spec is_passed = (old @settings).passes_lock
+    and kind is not none
+    and followed is some(:lost(:removed | :changed_kind))
+    and any _, sighting in (old @latest).sightings { sighting.is_selectable(kind) }
 
   claim if @current is some(held) { held.is_true_to(@latest) }
-  claim identical(@cycling, old @cycling)
+  claim if not is_passed {
+    identical(@cycling, old @cycling) and @is_newly_passed == old @is_newly_passed
+  }
+
   claim match followed {
     none => result is :found and @suggests_the_best()
-    some(:lost(loss)) => result == :lost(loss) and @suggests_the_best()
+    some(:lost(loss)) => result == :lost(loss)
+      and if is_passed {
+        @locked_id() is some(heir)
+          and @is_newly_passed
+          and @latest.favors(heir, kind)
+          and @cycling.adds_turn_to(old @cycling, heir)
+      } else {
+        @suggests_the_best()
+      }
     some(:kept(kept)) => @is_locked == old @is_locked
       and if result is :outscored {
         not @is_locked and @current is some(rival) and rival.id != kept.id and @can_select(rival.id)
@@ -495,10 +523,28 @@ internal spec fn Targeter.position_of(self, id: Id) -> Point? {
   @latest.sightings.get(id)?.position
 }
 
-// A flick starts from the lock, or else from what was displayed, or else from where that was drawn
-// before it was lost, or else from the aim.
+internal spec fn Targeter.kind_of(self, id: Id) -> Int? { @latest.sightings.get(id)?.kind }
+
+// Whether a frame should pass the lock on. This is worded from the frame itself.
+spec fn Targeter.passes_lock_in(self, frame: Frame<Id>) -> Bool {
+  @settings.passes_lock
+    and @is_locked
+    and @current is some(held)
+    and not frame.has_as(held.id, held.kind)
+    and frame.offers_kind(held.kind, @settings)
+}
+
+// The package's own record of this, which proved.stet shows to be right.
+internal spec fn Targeter.has_newly_passed_lock(self) -> Bool { @is_locked and @is_newly_passed }
+
+spec fn Targeter.flick_start(self) -> Track<Id>? {
+  if @is_locked and not @has_newly_passed_lock() { @current } else { @displayed }
+}
+
+// A flick starts from the lock unless that's newly passed, or else from what was displayed, or else
+// from where that was drawn before it was lost, or else from the aim.
 internal spec fn Targeter.flick_origin(self) -> Point {
-  start = (if @is_locked { @current } else { @displayed }) else return @drawn_at else @latest.aim
+  start = @flick_start() else return @drawn_at else @latest.aim
   if @position_of(start.id) is some(given) and given.is_finite() { given } else { start.position }
 }
 
@@ -526,6 +572,8 @@ pub spec fn Targeter.is_up_to_date(self) -> Bool {
 // proved.stet shows that they're right.
 internal spec fn Targeter.target_hidden_for(self) -> Duration? { @current?.hidden_for }
 internal spec fn Targeter.displayed_hidden_for(self) -> Duration? { @displayed?.hidden_for }
+
+internal spec fn Targeter.displayed_kind(self) -> Int? { @displayed?.kind }
 
 // The package's own count of how long a candidate has led the suggestion by the margin.
 internal spec fn Targeter.lead_of(self, id: Id) -> Duration? { @rivals.lead_of(id) }
