@@ -241,6 +241,12 @@ pub fn Scene.best(self, only_kind: Int? = none) -> Id? {
 // Returns the next kind above `start` that has a selectable candidate, wrapping around to the
 // lowest. It's never `start` itself. With no start, it's the lowest.
 pub fn Scene.kind_after(self, start: Int?) -> Int? {
+  claim if result is some(kind) {
+    @has_next(start, kind) and any _, sighting in @sightings { sighting.is_selectable(kind) }
+  } else {
+    @has_no_other_kind(start)
+  }
+
   example = try @cheapest(none, (_, sighting) => {
     has_wrapped = start is some(kind) and sighting.kind < kind
     if start == sighting.kind { none } else { some((has_wrapped, sighting.kind)) }
@@ -371,6 +377,25 @@ pub spec fn Frame.puts_ahead(self, rival: Id, holder: Id, settings: Settings) ->
 pub spec fn Scene.favors(self, id: Id, only_kind: Int?) -> Bool {
   @can_select(id, only_kind) and every _, other in @sightings {
     if other.is_selectable(only_kind) { not (other.score > @sightings[id].score) }
+  }
+}
+
+pub spec fn Scene.has_no_other_kind(self, start: Int?) -> Bool {
+  every _, sighting in @sightings {
+    if sighting.is_selectable() { start == sighting.kind }
+  }
+}
+
+// Whether going up from `start` to another kind, `next`, skips no kind that's selectable.
+pub spec fn Scene.has_next(self, start: Int?, next: Int) -> Bool {
+  start != next and every _, sighting in @sightings {
+    is_skipped = match start {
+      none => sighting.kind < next
+      some(from) if from < next => from < sighting.kind < next
+      some(from) => from < sighting.kind or sighting.kind < next
+    }
+
+    not (is_skipped and sighting.is_selectable())
   }
 }
 

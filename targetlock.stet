@@ -266,6 +266,15 @@ pub fn Targeter.switch_kind(edit self) -> Change<Id>? {
   claim if result is some(change) { change.reason is :switched_kind and @is_on_first_turn() }
   claim if result is none { identical(self, old self) }
 
+  spec start = (old self).locked_kind() else (old self).displayed_kind()
+  claim (result is none) == @latest.has_no_other_kind(start)
+  claim if result is not none {
+    @locked_id() is some(id)
+      and @locked_kind() is some(next)
+      and @latest.has_next(start, next)
+      and @latest.favors(id, next)
+  }
+
   kind = try @latest.kind_after(@anchor()?.kind)
   choice = try @latest.best(kind)
   @lock_onto(Track.start(@latest, choice), :switched_kind)
@@ -347,6 +356,13 @@ pub fn Targeter.update(edit self, frame: Frame<Id>) -> Change<Id>? fails BadFram
 
   claim if succeeds {
     every id: Id { @can_select(id) == frame.offers(id, @settings) }
+  }
+
+  // The best of a kind, which a switch takes, is the frame's best of that kind.
+  claim if succeeds {
+    every id: Id, kind: Int? {
+      if @latest.favors(id, kind) { frame.favors(id, kind, @settings) }
+    }
   }
 
   claim if succeeds {
