@@ -224,30 +224,85 @@ pub fn cycling_is_fair(
   proof_only(is_fair)
 }
 
-// In any game, a flick with no lock and nothing left to press starts where the latest display put
-// the marker, or from the aim if it gave none, and only goes forward from there.
+// In any game, no flick, cycle or frame takes a lock to another kind, and a press never acts on
+// something whose kind has changed since it was displayed, even if it has changed back. A target's
+// kind is always the one that the latest frame gave it.
+pub fn kinds_are_never_mixed_up(
+  settings: Settings,
+  watched: Int,
+  kind: Int,
+  calls: [Call],
+) -> ProofOnly<Bool> {
+  claim result
+
+  var targeter = Targeter<Int>.new(settings) catch _ { return proof_only(true) }
+  spec var is_right = true, is_of_kind = false, has_changed = false
+  for call in calls {
+    invariant is_right and targeter.is_up_to_date()
+    invariant (targeter.kind_of(watched) == kind) == is_of_kind
+    invariant if has_changed { targeter.press() != watched }
+
+    spec before = targeter.target()
+    match call {
+      :update(frame) => {
+        _ = targeter.update(frame) catch _ { continue }
+        spec has_changed = has_changed or frame.has_as(watched, kind) != is_of_kind
+        spec is_of_kind = frame.has_as(watched, kind)
+      }
+      :display => {
+        _ = targeter.display()
+        spec has_changed = false
+      }
+      :input(input) => _ = input.send_to(edit targeter)
+    }
+
+    spec after = targeter.target()
+    spec is_held = before?.is_locked == true and after?.is_locked == true
+    spec is_right = is_right
+      and (if is_held and call is :update(_) | :input(:flick(_) | :cycle) {
+        after?.kind == before?.kind
+      })
+      and (if has_changed { targeter.press() != watched })
+      and (if after?.id == watched { (after?.kind == kind) == is_of_kind })
+  }
+
+  proof_only(is_right)
+}
+
+// In any game, a flick with nothing left to press starts where the latest display put the marker,
+// or from the aim if it gave none, and only goes forward from there. That's so with no lock, and
+// with one that was passed on and hasn't been displayed or moved since.
 pub fn a_flick_goes_on_from_a_lost_marker(settings: Settings, calls: [Call]) -> ProofOnly<Bool> {
   claim result
 
   var targeter = Targeter<Int>.new(settings) catch _ { return proof_only(true) }
-  spec var is_right = true, drawn_at: Point? = none, aim: Point = Vec2.zero()
+  spec var is_right = true, drawn_at: Point? = none, aim: Point = Vec2.zero(), is_passed = false
   for call in calls {
     invariant is_right and targeter.is_up_to_date() and targeter.remembers(drawn_at, aim)
+    invariant targeter.has_newly_passed_lock() == is_passed
 
     match call {
       :update(frame) => {
-        _ = targeter.update(frame) catch _ { continue }
+        change = targeter.update(frame) catch _ { continue }
         spec aim = frame.aim_point()
+        spec is_passed = if change?.reason is some(:lost(_)) {
+          heir_in(change) is not none
+        } else {
+          is_passed
+        }
       }
       :display => {
         marker = targeter.display()
         spec drawn_at = marker?.position
+        spec is_passed = false
       }
       :input(:flick(direction)) => {
-        spec is_adrift = targeter.target()?.is_locked != true and targeter.press() is none
+        spec is_adrift =
+          (is_passed or targeter.target()?.is_locked != true) and targeter.press() is none
         spec start = drawn_at else aim
         spec is_right = is_right and if is_adrift { identical(targeter.flick_origin(), start) }
         change = targeter.flick(direction) else continue
+        spec is_passed = false
         spec is_right = is_right
           and if is_adrift {
             change.to is some(target)
@@ -256,7 +311,10 @@ pub fn a_flick_goes_on_from_a_lost_marker(settings: Settings, calls: [Call]) -> 
               and (end - start).dot(heading) > 0.0
           }
       }
-      :input(input) => _ = input.send_to(edit targeter)
+      :input(input) => {
+        change = input.send_to(edit targeter)
+        spec is_passed = is_passed and change is none
+      }
     }
   }
 

@@ -368,8 +368,11 @@ pub fn Targeter.update(edit self, frame: Frame<Id>) -> Change<Id>? fails BadFram
   claim if succeeds {
     identical(@latest.aim, frame.aim_point()) and every candidate in frame.candidates {
       identical(@position_of(candidate.id), some(candidate.position))
-        and @kind_of(candidate.id) == candidate.kind
     }
+  }
+
+  claim if succeeds {
+    every id: Id, kind: Int { (@kind_of(id) == kind) == frame.has_as(id, kind) }
   }
 
   // With no target to keep and no lock to pass, the best candidate is suggested, if there is one.
