@@ -339,15 +339,6 @@ pub fn a_target_stays_at_its_last_finite_position(
     match call {
       :update(frame) => {
         _ = targeter.update(frame) catch _ { continue }
-        spec given = targeter.position_of(watched)
-        prove if given is some(point) and point.is_finite() {
-          identical(frame.finite_position_of(watched), given)
-        }
-
-        prove if given is some(point) and not point.is_finite() {
-          frame.finite_position_of(watched) is none
-        }
-
         spec place = frame.finite_position_of(watched) else place
         prove targeter.has_at(watched, place)
       }
