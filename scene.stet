@@ -100,6 +100,12 @@ pub fn Scene.of_frame(frame: Frame<Id>, settings: Settings) -> Scene<Id> fails B
   }
 
   claim if succeeds {
+    every id: Id, kind: Int {
+      result.can_select(id, kind) == (frame.offers(id, settings) and frame.has_as(id, kind))
+    }
+  }
+
+  claim if succeeds {
     every rival: Id, holder: Id {
       result.puts_ahead(rival, holder, settings) == frame.puts_ahead(rival, holder, settings)
     }

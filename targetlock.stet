@@ -407,6 +407,12 @@ pub fn Targeter.update(edit self, frame: Frame<Id>) -> Change<Id>? fails BadFram
       == held.survives(frame, @settings)
   }
 
+  // The scene has an heir for the lock just if the frame does.
+  prove if @current is some(held) {
+    frame.offers_kind(held.kind, @settings)
+      == any _, sighting in @latest.sightings { sighting.is_selectable(held.kind) }
+  }
+
   if @displayed is some(displayed) {
     @displayed = displayed.follow(@latest, frame.elapsed, @settings.grace).track()
   }
@@ -521,6 +527,8 @@ fn Targeter.locked_id(self) -> Id? {
 }
 
 fn Targeter.locked_kind(self) -> Int? {
+  claim result == if @target()?.is_locked == true { @target()?.kind } else { none }
+
   if @is_locked { @current?.kind } else { none }
 }
 
