@@ -12,23 +12,20 @@
 9. While I hold a lock, no flick, cycle or frame takes it to another kind.
 
 ## Other rules that a player would notice
-- A candidate's own range replaces the settings' range for being in range, and for being inside the range and its slack. Scores use the settings' range.
 - An own range must be finite and above 0, visible or not. It's checked after the priority, and before the id.
-- With a lock, flicks and cycling go only to the lock's kind. With none, they and suggestions consider every kind.
-- Switching kinds starts from the lock's kind, or else from the kind of what a press acts on. It locks the best of the next higher kind that has something selectable, wrapping round, and never the starting kind. With no starting kind, it takes the lowest.
-- A target, or what was last displayed, is lost when its kind changes, even if it's locked or hidden. That reason outranks being out of range or hidden too long. The same id may be suggested at once.
+- A target, or what was last displayed, is lost when its kind changes, even if it's locked or hidden. That reason outranks being out of range or hidden too long.
 - A rival that changes kind keeps the time that it has led for.
-- With passing on, a lock whose target is removed or changes kind passes to the best of the kind that it had. After any other loss, or with passing off, or with none of that kind, the best that's left is only suggested.
+- When a lost lock isn't passed on, the best of any kind is only suggested.
 - Passing is a turn in the round, and isn't a display. So if what was displayed is gone, a press, `lock` and `toggle_lock` do nothing until the next display, though `release` still works.
-- Until the next display, or until I move the lock, a flick from a passed lock starts where it would with no lock. It keeps to the lock's kind, and changes nothing if it picks the lock's own target. Cycling and switching kinds treat it as any lock.
+- A passed lock is newly passed until the next display, or until I move it. A flick from it still keeps to its kind, and changes nothing if it picks the lock's own target. Cycling and switching kinds treat it as any lock.
 - A suggestion gets the same grace as a lock, but a rival can still take it while it's hidden.
 - While a suggestion has no finite position, everything selectable leads it by more than the margin, whatever the priorities and weights. The switch delay still applies.
 - The grace and a rival's lead are timed from the first frame that shows them, so one slow frame can't use up either.
 - A hidden target can be pressed during its grace, since its marker is still on the screen.
 - The game decides whether a press uses the target or locks it. Both act on what was displayed.
 - An id that was lost and comes back can't be pressed until it has been displayed again.
-- A flick starts from the lock, or else from what was last displayed. It goes by the latest frame's positions, and ignores scores.
-- With no lock, if what was last displayed has been lost, a flick starts where that marker was drawn. That holds until the next display, even if the id comes back. Cycling starts at the best instead.
+- A flick starts from the lock unless that's newly passed, or else from what was last displayed. It goes by the latest frame's positions, and ignores scores.
+- With no lock or a newly passed one, if what was last displayed has been lost, a flick starts where that marker was drawn. That holds until the next display, even if the id comes back. With no lock, cycling starts at the best instead.
 - A flick starts from the aim only if there's no lock or a newly passed one, and nothing has been displayed yet or the last display gave no marker.
 - To a flick, a pixel to the side costs as much as two along its direction.
 - A nudge of the stick, which is back at rest before it's a flick or a slow push, needs no time to settle.
@@ -37,7 +34,7 @@
 - A flick, a new lock, a switch of kinds or a release starts a new round of cycling. A loss doesn't, even if the lock is passed on, so killing one of five leaves the other four to visit.
 - A round remembers turns by id, whatever the kinds.
 - Hidden candidates that are nearby keep a round alive, however long they stay hidden. A frame ends one only if nothing is inside the range and its slack.
-- If the lock is lost partway through a round, cycling skips a suggestion that has had its turn.
+- If the lock is lost partway through a round and isn't passed on, cycling skips a suggestion that has had its turn.
 - Cycling with nowhere else to go isn't a turn, and leaves the round as it was.
 - A tie goes to the candidate that's earlier in the frame's list.
 - Huge finite numbers are accepted, though the choice may then mean little. README.md gives the limit.

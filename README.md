@@ -54,28 +54,39 @@ demo/main.stet plays a longer scene, with a moving crowd and a pillar. To see it
 ## Calls
 | Call | What it does |
 |-|-|
-| `update(frame)` | Takes in the candidates. It fails, and changes nothing, if an id is repeated, a number isn't finite, or a distance, a size or the elapsed time is negative. The one exception is the position of a candidate that's marked as not visible. |
+| `update(frame)` | Takes in the candidates. It fails, and changes nothing, if an id is repeated, a number isn't finite, a distance, a size or the elapsed time is negative, or an own range isn't above 0. The one exception is the position of a candidate that's marked as not visible. |
 | `display()` | Returns the `Marker` to draw: its target, position and opacity. Call it only when you do draw, since it records what the player saw. |
 | `press()` | Returns the id that was last displayed, or none if that has been lost since. |
 | `lock()`, `release()`, `toggle_lock()` | Lock what `press` returns, or end the lock. A released target stays as the suggestion. |
-| `flick(direction)` | Locks the nearest candidate in that direction from the marker, favoring those in line. If the marker's target has been lost, it starts where the marker was last drawn. If there's none that way, nothing changes. |
-| `cycle()` | Locks the suggestion, and after that each other candidate in turn, from left to right. Later rounds keep the same order. |
-| `target()` | Returns the current `Target`: its `id`, `is_locked` and `is_obstructed`. |
+| `flick(direction)` | Locks the nearest candidate in that direction from the marker, favoring those in line. A lock keeps to its kind. If the marker's target has been lost, it starts where the marker was last drawn. If there's none that way, nothing changes. |
+| `cycle()` | Locks the suggestion, and after that each other candidate of the lock's kind in turn, from left to right. Later rounds keep the same order. |
+| `switch_kind()` | Locks the best candidate of the next higher kind that has anything selectable, wrapping round to the lowest. It starts from the lock's kind, or else from the kind of what `press` returns. With neither, it goes to the lowest. If there's no other kind to go to, nothing changes. |
+| `target()` | Returns the current `Target`: its `id`, `kind`, `is_locked` and `is_obstructed`. |
 | `Stick.read(tilt, elapsed)` | Turns analog readings into flicks. It ignores slow pushes, wobble and a stick that springs past the middle. `StickSettings` tunes it. |
 
-A call that changes the target or its state returns a `Change`, with `from`, `to` and a `reason`: `found`, `outscored`, `obstructed`, `revealed`, `lost(removed)`, `lost(out_of_range)`, `lost(hidden_too_long)`, `locked`, `released`, `flicked` or `cycled`.
+A call that changes the target or its state returns a `Change`, with `from`, `to` and a `reason`: `found`, `outscored`, `obstructed`, `revealed`, `lost(removed)`, `lost(out_of_range)`, `lost(hidden_too_long)`, `lost(changed_kind)`, `locked`, `released`, `flicked`, `cycled` or `switched_kind`.
 
 - **Positions** start at the screen's top left corner, with y downward. Flicks use the same axes, so negate your stick's y if up is positive.
 - **Keep a hidden thing in the list,** with `is_visible: false`. One that's off the screen counts as hidden too. One that's left out is lost at once.
 - **A thing that's marked as not visible can have any position,** even an infinite or NaN one. If it's the target or was last displayed, it stays at its last wholly finite position, for the marker, flicks and cycling. Its distance and the grace count as usual.
 - **Only what's in view and in range is selectable.** A target that's hidden, or a little out of range, is only held.
 
+## Kinds and ranges
+A candidate may give a `kind`, which is any Int and is 0 by default, and its own `range`:
+
+    Candidate { id: "door", position: vec2(390.0, 300.0), distance: 1.5, kind: 5, range: 2.0 }
+
+- **An own range** replaces the settings' range for being selectable, and for the slack. Scores still use the settings' range.
+- **A lock keeps to its kind** through flicks and cycling. With no lock, every kind is considered.
+- **A target whose kind changes is lost,** and so is what was last displayed. The same id may be suggested at once as its new kind, but can't be pressed until it has been displayed again.
+- **With `passes_lock` on,** a lock whose target is removed or changes kind passes to the best selectable candidate of the kind that it had. You get one `Change`, whose reason is the loss and whose `to` is locked. That's a turn of cycling, but isn't a display. Until the next display, or until the player moves the lock, a flick starts where it would with no lock.
+
 ## Settings
 A candidate's score is its `priority`, less a cost for being away from the aim and another for its distance. The aim is the middle of the screen, unless the frame gives one.
 
 | Setting | Default | Meaning |
 |-|-|-|
-| `range` | required | How near a candidate has to be, in your units. |
+| `range` | required | How near a candidate has to be, in your units, unless it gives its own range. |
 | `range_slack` | 0.25 | How far past the range a target is kept, as a fraction of it. |
 | `grace` | 750ms | A target is lost once it has been hidden for this long. |
 | `aim_weight` | 1 | The cost of being half of the screen's diagonal from the aim. |
@@ -83,28 +94,33 @@ A candidate's score is its `priority`, less a cost for being away from the aim a
 | `switch_margin` | 0.1 | To take the suggestion, a rival has to lead by more than this… |
 | `switch_delay` | 150ms | …on every frame for this long. |
 | `flick_degrees` | 60 | How far to either side of a flick a candidate may lie. |
+| `passes_lock` | false | Whether a lock passes on when its target is removed or changes kind. |
 
-An update takes time in proportion to the crowd. bench/main.stet measured about 0.04 ms for 1,000 candidates and 4 ms for 100,000. A round of cycling keeps the id of each candidate that it has visited, until the round ends.
+An update takes time in proportion to the crowd. bench/main.stet measured about 0.02 ms for 1,000 candidates and 3 ms for 100,000. A round of cycling keeps the id of each candidate that it has visited or passed the lock to, until the round ends. That takes memory, but doesn't slow later calls.
 
 ## What's proved
-Here a target is *gone* when a frame leaves it out, has it past the range and its slack, or has had it hidden for the whole grace. A candidate is *selectable* when it's in view and in range. Each of these holds at any settings.
+Here a target is *gone* when a frame leaves it out, changes its kind, has it past its range and the slack, or has had it hidden for the whole grace. A candidate is *selectable* when it's in view and in range. Its range is its own, if it gives one. Each of these holds at any settings.
 
 **Through any game,** going by the frames and a clock that the package never sees (proved.stet):
 - A press acts on what was last displayed until that's gone, and then on nothing.
-- A frame ends a lock exactly when its target is gone, whatever the scores are. So an obstruction that's shorter than the grace never loses it.
+- A press never acts on something whose kind has changed since it was displayed, even if it has changed back.
+- No flick, cycle or frame takes a lock to another kind. A target's kind is the one that the latest frame gave it.
+- A frame takes a lock off its target exactly when that's gone, whatever the scores are. So an obstruction that's shorter than the grace never loses it.
 - A suggestion stays until it's gone or outscored, or the player acts.
 - The suggestion is steady. A rival takes it only by leading by more than the margin on every frame for the whole delay, and never sooner than that delay after it was suggested. Once a rival has led for that long, the suggestion does move. Anything selectable counts as leading a suggestion that has no finite position.
-- Within a round, cycling doesn't come back to a target while another is selectable and hasn't had a turn since. That's so even if either was hidden or away in between.
+- Within a round, cycling doesn't come back to a target while another is selectable, is of the lock's kind if there's a lock, and hasn't had a turn since. That's so even if either was hidden, away or of another kind in between. Being passed the lock is a turn.
 - The marker's position is finite. It's the last finite one that an accepted frame gave its target, and a flick from that target starts there too.
-- With no lock, if what was last displayed has been lost, a flick starts where that marker was drawn, and only goes forward from there. If nothing has been displayed, or the last display gave no marker, it starts from the aim.
+- With no lock, or with a passed one that hasn't been displayed or moved since, if what was last displayed has been lost, a flick starts where that marker was drawn, and only goes forward from there. If nothing has been displayed, or the last display gave no marker, it starts from the aim.
 - `Stick` flicks exactly when it reaches `flick_tilt` within `flick_time` of leaving rest, provided that it has rested for `settle_time` since the last flick or slow push.
 
 **For each call:**
-- Scores follow the formula under Settings. When there's no target to keep, the suggestion is a selectable candidate that no other outscores, and there's none only if nothing is selectable.
-- `lock` and `toggle_lock` go only to what a press acts on. A frame never starts or moves a lock.
-- A flick starts from the lock, or else from what was displayed, or else as above. It locks a selectable candidate in its cone if there is one, and no other there is nearer, counting sideways distance double. It only goes forward, to where the latest frame has that candidate.
-- Cycling only goes to what's selectable, and moves whenever anything else is.
-- A flick, a new lock, a release or a frame with nothing inside the range and its slack ends a round of cycling. No other frame or display affects one, and an input that returns no `Change` changes nothing at all.
+- Scores follow the formula under Settings. When there's no target to keep and no lock to pass, the suggestion is a selectable candidate that no other outscores, and there's none only if nothing is selectable.
+- `lock` and `toggle_lock` go only to what a press acts on. A frame never starts a lock, and moves one only by passing it.
+- A lock passes exactly when passing is on, its target is removed or changes kind, and something of the kind that it had is selectable. It goes to one of those that no other of them outscores.
+- A flick starts from the lock unless that's newly passed, or else from what was displayed, or else as above. It leaves the lock on a selectable candidate in its cone if there is one, and no other there is nearer, counting sideways distance double. With a lock, only the lock's kind counts. It only goes forward, to where the latest frame has that candidate.
+- Cycling only goes to what's selectable, and moves whenever anything else is. With a lock, only the lock's kind counts.
+- Switching kinds goes to the next kind as described under Calls, and locks a selectable candidate that no other of that kind outscores. It changes nothing exactly when no other kind is selectable.
+- A flick, a new lock, a switch of kinds, a release or a frame with nothing inside its range and the slack ends a round of cycling. Passing the lock adds one turn to it. No other frame or display affects one, and an input that returns no `Change` changes nothing at all.
 - A call returns a `Change` exactly when the target or its state changed, with the right `from`, `to` and `reason`.
 - The marker is on the target. It's obstructed exactly when the latest frame hides it.
 - Exactly the bad settings, frames and stick readings are refused, so the position of something that's marked as not visible never gets a frame refused. A refused frame or reading changes nothing.
@@ -112,12 +128,12 @@ Here a target is *gone* when a frame leaves it out, has it past the range and it
 
 **Where the proofs stop:**
 - They're checked with Int ids, and can't tell whether your game calls `display` just when it draws.
-- Scores and a flick's geometry are compared as F64s, with the same rounding and the same vector functions as the code uses. Any finite number is accepted. But if the aim or the marker is some 1e16 pixels away or more, rounding hides the differences between candidates, and which is best means little. A flick whose direction is as long as 1e200, or as short as 1e-200, does nothing.
+- Scores and a flick's geometry are compared as F64s, with the same rounding and the same vector functions as the code uses. Any finite number is accepted. But if the aim or the marker is some 1e16 pixels away or more, rounding hides the differences between candidates, and which is best means little. A flick whose direction is as long as 1e200, or as short as 1e-200, does nothing. An own range can also let in a distance so far past the settings' range, some 1e308 times, that its score overflows.
 
 ## What's only tested
 - The order in which candidates get their first turn of a round, and where it starts.
 - Which rival wins if several have led for long enough, and who wins a tie.
 - The marker's opacity.
-- Which setting a refusal names.
+- Which setting a refusal names, and which fault it names if a frame has several.
 
-tests/ has examples of each rule, and random games in a moving crowd, at random settings, screens and aims. A separate referee works out what each call should return. stick.tests compares `Stick` with a model, on random readings and settings.
+tests/ has examples of each rule, and random games in a moving crowd, at random settings, screens, aims, kinds and ranges. A separate referee works out what each call should return. stick.tests compares `Stick` with a model, on random readings and settings.
