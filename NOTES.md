@@ -1,5 +1,11 @@
 # Notes
 
+## Open questions
+Should taking back a flick override rules 6 and 9? The ticket "Let me take back a flick" doesn't name them, so they win, and the flick is an ordinary one in these three cases:
+- The earlier target is hidden or off the screen (rule 6).
+- It now lies behind the marker, against the new flick's direction (rule 6). Exactly to the side, or on the same spot, isn't against it, so that does go back.
+- It isn't of the lock's kind (rule 9). So a flick from a suggested door to an enemy can't be taken back, and nor can one between enemies of two kinds, even if they stand in the open.
+
 ## Rules that must always hold
 1. My press acts on what I was last shown, or on nothing if that's gone. It never acts on something else, or on something whose kind has changed since I was shown it.
 2. Cycling takes me to everything of my lock's kind that's still there before it takes me anywhere twice, however things move.
@@ -10,6 +16,8 @@
 7. Whenever the target or its marker's state changes, the game is told why.
 8. Wherever the game puts something that it marks as not visible, my targeting goes on working, and my marker's position is finite.
 9. While I hold a lock, no flick, cycle or frame takes it to another kind.
+10. When enemies of one kind stand in the open and in range, a flick from one and a prompt flick straight back return me to it.
+11. A flick that's too late to take another back, or isn't opposite to it, is an ordinary one.
 
 ## Other rules that a player would notice
 - An own range must be finite and above 0, visible or not. It's checked after the priority, and before the id.
@@ -27,6 +35,10 @@
 - A flick starts from the lock unless that's newly passed, or else from what was last displayed. It goes by the latest frame's positions, and ignores scores.
 - With no lock or a newly passed one, if what was last displayed has been lost, a flick starts where that marker was drawn. That holds until the next display, even if the id comes back. With no lock, cycling starts at the best instead.
 - A flick starts from the aim only if there's no lock or a newly passed one, and nothing has been displayed yet or the last display gave no marker.
+- A flick takes back the latest one that moved the lock, if it's within 30 degrees of opposite and the frames accepted since add up to less than `take_back_time`. It locks the target whose marker that one started from, if there was one and the latest frame has it in range.
+- Going back is a flick like any other, so it can be taken back in its turn. Any other input that changes something ends the chance, and so does losing the lock's target, even if the lock is passed on.
+- Only the latest frame says whether the earlier target can be gone back to. It may have been away, hidden or of another kind in between.
+- A flick from a newly passed lock starts from what was displayed, so taking it back goes there, and not to what the lock was passed to.
 - To a flick, a pixel to the side costs as much as two along its direction.
 - A nudge of the stick, which is back at rest before it's a flick or a slow push, needs no time to settle.
 - Cycling sweeps down each column before it moves right, and what's above its start comes last.
