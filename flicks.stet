@@ -4,6 +4,9 @@ import ./scene { Point, Scene }
 // A pixel to the side of a flick's line costs as much as this many along it.
 const sideways_cost = 2.0
 
+// How far from exactly opposite a flick may be, and still take another back.
+const opposite_degrees = 30.0
+
 // Returns the nearest candidate that's within `degrees` of the direction, favoring those in line
 // with it. Scores play no part, or a flick would jump over the neighbor that the player is after.
 pub fn choose<Id: Key + Copy + Owned>(
@@ -27,6 +30,33 @@ pub fn choose<Id: Key + Copy + Owned>(
     is_in_cone = ahead > 0.0 and aside.atan2(ahead) <= degrees.to_radians()
     if is_in_cone { some(ahead + sideways_cost * aside) } else { none }
   })
+}
+
+// The chance to take back a flick, which went from the `earlier` target in this direction.
+pub data WayBack<Id: Key + Copy + Owned> { earlier: Id, direction: Point, time_left: Duration }
+
+// Returns what's left of the chance after some time, if anything.
+pub fn WayBack.after(self, elapsed: Duration) -> WayBack<Id>? {
+  if elapsed < @time_left { WayBack { ..self, time_left: @time_left - elapsed } } else { none }
+}
+
+// Returns the earlier target, if this flick goes back to it. The cone doesn't apply. But like any
+// flick, it keeps to the lock's kind and to what's selectable, and never goes against its
+// direction.
+pub fn WayBack.choose(
+  self,
+  scene: Scene<Id>,
+  only_kind: Int?,
+  origin: Point,
+  direction: Point,
+) -> Id? {
+  if not scene.can_select(@earlier, only_kind) { return none }
+  heading = try direction.normalize()
+  first = try @direction.normalize()
+  is_opposite =
+    heading.cross(first).abs().atan2(-heading.dot(first)) <= opposite_degrees.to_radians()
+  ahead = (scene.sightings[@earlier].position - origin).dot(heading)
+  if is_opposite and ahead >= 0.0 { @earlier } else { none }
 }
 
 // The rest is for claims.

@@ -20,6 +20,8 @@ pub data Settings {
   flick_degrees: F64 = 60.0,
   // Whether a lock passes to the best of its kind when its target is removed or changes kind.
   passes_lock: Bool = false,
+  // A flick can be taken back by an opposite one until this much time has passed. 0 turns that off.
+  take_back_time: Duration = 600ms,
 }
 
 pub data BadSetting { name: Text, must_be: Text }
@@ -39,6 +41,7 @@ pub fn Settings.check(self) fails BadSetting {
   check_amount("switch_margin", @switch_margin)
   check_time("switch_delay", @switch_delay)
   check_setting("flick_degrees", 0.0 < @flick_degrees <= 90.0, "over 0 and at most 90")
+  check_time("take_back_time", @take_back_time)
 }
 
 fn check_amount(name: Str, amount: F64) fails BadSetting {
@@ -64,6 +67,7 @@ pub spec fn Settings.is_valid(self) -> Bool {
     and 0.0 < @flick_degrees <= 90.0
     and @grace >= 0s
     and @switch_delay >= 0s
+    and @take_back_time >= 0s
 }
 
 pub proof fn slack_never_shortens_a_range(settings: Settings) {

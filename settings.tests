@@ -25,6 +25,15 @@ expect Settings { range: 1.0, switch_delay: -1ms }.check() fails BadSetting {
   ..,
 }
 
+test "a negative time to take back a flick is refused, after the other settings" {
+  bad = Settings { range: 10.0, take_back_time: -1ms }
+  expect bad.check() fails BadSetting { name: "take_back_time", .. }
+  expect Settings { ..bad, flick_degrees: 0.0 }.check() fails BadSetting {
+    name: "flick_degrees",
+    ..,
+  }
+}
+
 test "a flick can't be set to reach backward, or nowhere" {
   flick_degrees = each(0.0, 90.1, 0.0 / 0.0)
   expect Settings { range: 1.0, flick_degrees }.check() fails BadSetting {

@@ -4,7 +4,7 @@ pub module
 
 must only panic explicitly
 
-import ./flicks
+import ./flicks { WayBack }
 import ./rivals { Rivals, is_long_enough, lengthen }
 import ./round { Round }
 import ./scene { Scene }
@@ -75,6 +75,8 @@ pub type Targeter<Id: Key + Copy + Owned> {
   displayed: Track<Id>? = none,
   // Where the latest display put the marker. This outlasts the loss of what was displayed.
   drawn_at: Point? = none,
+  // The chance to take back the flick that made the lock, for as long as that lasts.
+  way_back: WayBack<Id>? = none,
 }
   claim @settings.is_valid()
   claim if @is_locked { @current is some(held) and @cycling.ends_with(held.id) }
@@ -166,6 +168,7 @@ pub fn Targeter.release(edit self) -> Change<Id>? {
   if not @is_locked { return none }
   before = @target()
   @is_locked = false
+  @way_back = none
   @cycling = Round.new()
   @change_from(before, :released)
 }
@@ -191,7 +194,8 @@ pub fn Targeter.toggle_lock(edit self) -> Change<Id>? {
 
 // Locks the candidate that lies in a direction on the screen from the marker, even one whose target
 // has been lost, or from the aim if there's no marker. A lock keeps to its kind. If nothing lies
-// that way, nothing changes.
+// that way, nothing changes. A flick that's soon after another, and opposite to it, prefers the
+// target that the other started from.
 pub fn Targeter.flick(edit self, direction: Point) -> Change<Id>? {
   spec kind = (old self).locked_kind()
 
@@ -224,11 +228,19 @@ pub fn Targeter.flick(edit self, direction: Point) -> Change<Id>? {
   }
 
   // The player can't know where a newly passed lock is.
-  seen = if @is_newly_passed { @displayed?.position } else { @anchor()?.position }
-  origin = seen else @drawn_at else @latest.aim
-  choice = try flicks.choose(@latest, @locked_kind(), origin, direction, @settings.flick_degrees)
+  seen = if @is_newly_passed { @displayed } else { @anchor() }
+  origin = seen?.position else @drawn_at else @latest.aim
+  choice = @way_back?.choose(@latest, @locked_kind(), origin, direction)
+    else flicks.choose(@latest, @locked_kind(), origin, direction, @settings.flick_degrees)
+    else return none
   if @locked_id() == choice { return none }
-  @lock_onto(Track.start(@latest, choice), :flicked)
+
+  change = @lock_onto(Track.start(@latest, choice), :flicked)
+  if seen is some(earlier) and @settings.take_back_time > 0s {
+    @way_back = WayBack { earlier: earlier.id, direction, time_left: @settings.take_back_time }
+  }
+
+  change
 }
 
 // Locks the next candidate of the lock's kind in turn. With no lock, any kind will do, and it's the
@@ -417,6 +429,7 @@ pub fn Targeter.update(edit self, frame: Frame<Id>) -> Change<Id>? fails BadFram
     @displayed = displayed.follow(@latest, frame.elapsed, @settings.grace).track()
   }
 
+  @way_back = @way_back?.after(frame.elapsed)
   reason = @advance(frame.elapsed)
   if @latest.is_deserted() { @cycling = Round.new() }
   @change_from(before, reason)
@@ -468,6 +481,7 @@ fn Targeter.advance(edit self, elapsed: Duration) -> Reason {
 
   match current.follow(@latest, elapsed, @settings.grace) {
     :lost(loss) => {
+      @way_back = none
       can_pass = @settings.passes_lock and @is_locked and loss is :removed | :changed_kind
       if can_pass and @latest.best(current.kind) is some(heir) {
         @pass_lock_to(heir)
@@ -512,6 +526,7 @@ fn Targeter.lock_onto(edit self, take choice: Track<Id>, reason: Reason) -> Chan
   @current = choice
   @is_locked = true
   @is_newly_passed = false
+  @way_back = none
   @rivals = Rivals.new()
   @change_from(before, reason)
 }

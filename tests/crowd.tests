@@ -6,6 +6,9 @@ import vectors { vec2 }
 
 const crowd_size = 7
 
+// A flick that moved the lock. It's from none if it started from the aim or from a lost marker.
+data Flick { from: Int?, direction: Point, at: Duration }
+
 type Referee {
   settings: Settings,
   screen: Point = vec2(0.0, 0.0),
@@ -29,6 +32,8 @@ type Referee {
   // The number of each one's latest turn in this round, and how many turns there have been.
   last_turn: Map<Int, Int> = Map(),
   turns: Int = 0,
+  // The flick that made the lock, if one did.
+  last_flick: Flick? = none,
 }
 
 fn Referee.is_in_view(self, member: Candidate<Int>) -> Bool {
@@ -92,6 +97,7 @@ fn Referee.expect_move(edit self, change: Change<Int>?, to: Target<Int>?, reason
   expect change == Change { from: @told, to, reason }
   if reason is :lost(_) or to?.id != @told?.id or to?.is_locked == true { @leading_since.clear() }
   if reason is :locked | :released | :flicked | :switched_kind { @last_turn.clear() }
+  if reason is not :obstructed | :revealed { @last_flick = none }
   if reason is :cycled and to is some(target) { @expect_fair_turn(target.id) }
   if reason is not :obstructed | :revealed and to is some(target) and target.is_locked {
     @is_surprised = reason is :lost(_)
@@ -196,10 +202,30 @@ fn flick_cost(offset: Point, direction: Point) -> F64 {
   offset.length() * (angle.cos() + 2.0 * angle.sin().abs())
 }
 
+// Returns the earlier target, if this flick should go back to it.
+fn Referee.taken_back_to(self, origin: Point, direction: Point) -> Int? {
+  first = try @last_flick
+  earlier = try @reachable().first_where(member => first.from == member.id)
+  is_soon = @now - first.at < @settings.take_back_time
+  cosine = direction.dot(first.direction) / (direction.length() * first.direction.length())
+  is_opposite = cosine <= -(0.75.sqrt())
+  is_against = (earlier.position - origin).dot(direction) < 0.0
+  if is_soon and is_opposite and not is_against { earlier.id } else { none }
+}
+
 fn Referee.check_flick(edit self, change: Change<Int>?, direction: Point) {
   start = if @is_surprised { @seen } else { @start() }
   origin = start.map(id => @places[id]) else @drawn_at else @aim
+  if @taken_back_to(origin, direction) is some(id) {
+    @expect_move(change, @as_target(id, true), :flicked)
+  } else {
+    @check_ordinary_flick(change, origin, direction)
+  }
 
+  if change is not none { @last_flick = Flick { from: start, direction, at: @now } }
+}
+
+fn Referee.check_ordinary_flick(edit self, change: Change<Int>?, origin: Point, direction: Point) {
   cosine = @settings.flick_degrees.to_radians().cos()
   in_cone = @reachable().filter(member => {
     offset = member.position - origin
@@ -276,6 +302,7 @@ fn random_settings(edit rng: Rng, passes_lock: Bool) -> Settings {
     switch_delay: pick(edit rng, [0s, 150ms, 600ms]),
     flick_degrees: pick(edit rng, [20.0, 60.0, 90.0]),
     passes_lock,
+    take_back_time: pick(edit rng, [0s, 225ms, 600ms, 5s]),
   }
 }
 
