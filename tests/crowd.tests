@@ -430,3 +430,8 @@ test "the rules hold for a player who tries everything, with passing on" (seed: 
 test "the rules hold for a player who flicks through a fight" (seed: u64) {
   play(seed, [:update, :update, :update, :display, :flick, :flick], mixed_kinds, passes_lock: true)
 }
+
+test "the rules hold for a player who flicks back and forth" (seed: u64) {
+  moves = List.filled(16, Move.flick) + List.filled(4, Move.update) + Move.all
+  play(seed, moves, mixed_kinds, passes_lock: each(false, true))
+}

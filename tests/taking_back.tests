@@ -1,7 +1,8 @@
+import random
 import targetlock { Candidate, Change, Settings, Targeter }
 import vectors { vec2 }
-import ../helpers { at, cycled, frame, locked, looking_at, suggested, usual }
-import ./room { left, locked_in, right, show }
+import ../helpers { at, cycled, frame, hidden, locked, looking_at, suggested, usual }
+import ./room { left, locked_in, loot, right, show }
 
 // A flick right from a goes to b, but an ordinary flick left from b goes to c.
 const a = at("a", 400.0, 300.0, distance: 3.0)
@@ -144,4 +145,125 @@ test "losing the lock's target ends the chance, even if the lock is passed on" {
   _ = targeter.display()
   expect show(edit targeter, [a, c])?.to == if passes_lock { locked("a") } else { suggested("a") }
   expect targeter.flick(left)?.to == locked("c")
+}
+
+test "locking what's still displayed ends the chance" {
+  var targeter = slip()
+  expect targeter.lock()?.to == locked("a")
+
+  // With the chance left over, this would pick a, which is locked already.
+  _ = show(edit targeter, [a, b, at("west", 300.0)])
+  expect targeter.flick(left)?.to == locked("west")
+}
+
+test "switching kinds ends the chance" {
+  chest = Candidate { ..at("chest", 100.0), kind: loot }
+  var targeter = slip()
+  _ = show(edit targeter, [
+    Candidate { ..a, priority: -9.0 },
+    Candidate { ..b, priority: 9.0 },
+    c,
+    chest,
+  ])
+  expect targeter.switch_kind()?.to == locked("chest", kind: loot)
+  expect targeter.switch_kind()?.to == locked("b")
+  expect targeter.flick(left)?.to == locked("c")
+}
+
+test "the chance outlasts an obstruction of the lock's target, wherever that's put" {
+  position = each(b.position, vec2(0.0 / 0.0, 0.0))
+  var targeter = slip()
+  expect show(edit targeter, [a, hidden(Candidate { ..b, position }), c])?.reason == :obstructed
+  expect targeter.flick(left)?.to == locked("a")
+}
+
+test "a flick from a lost marker can't be taken back, even if its id has come back" {
+  var targeter = locked_in(yard)
+  _ = show(edit targeter, [b, c])
+  _ = show(edit targeter, yard)
+  expect targeter.flick(right)?.to == locked("b")
+  expect targeter.flick(left)?.to == locked("c")
+}
+
+test "a flick from a newly passed lock is taken back to what was displayed" {
+  var targeter = slip(Settings { ..usual, passes_lock: true })
+  heir = at("heir", 100.0, priority: 9.0)
+  expect show(edit targeter, [a, c, heir, Candidate { ..b, id: "d" }])?.to == locked("heir")
+  expect targeter.flick(right)?.to == locked("d")
+  expect targeter.flick(left)?.to == locked("a")
+}
+
+test "a flick doesn't go back to something that's hidden or off the screen" {
+  var targeter = slip()
+  _ = show(edit targeter, [each(hidden(a), Candidate { ..a, position: vec2(-1.0, 300.0) }), b, c])
+  expect targeter.flick(left)?.to == locked("c")
+}
+
+test "a flick goes back to what's exactly beside the marker, but never against its direction" {
+  (x, y, id) =
+    each((600.0, 300.0, "a"), (600.0, 400.0, "a"), (600.5, 300.0, "c"), (700.0, 400.0, "c"))
+  var targeter = slip()
+  _ = show(edit targeter, [Candidate { ..a, position: vec2(x, y) }, b, c])
+  expect targeter.flick(left)?.to == locked(id)
+}
+
+test "a flick doesn't go back to a suggestion of another kind" {
+  var targeter = looking_at([Candidate { ..a, kind: loot }, b, c])
+  expect targeter.flick(right)?.to == locked("b")
+  expect targeter.flick(left)?.to == locked("c")
+}
+
+test "a flick goes back only if the latest frame has the earlier target as the lock's kind" {
+  has_changed_back = each(false, true)
+  var targeter = slip()
+  _ = show(edit targeter, [Candidate { ..a, kind: loot }, b, c])
+  if has_changed_back { _ = show(edit targeter, yard) }
+  expect targeter.flick(left)?.to == locked(if has_changed_back { "a" } else { "c" })
+}
+
+test "a flick with no direction doesn't go back, and leaves the chance" {
+  var targeter = slip()
+  expect targeter.flick(each(vec2(0.0, 0.0), vec2(0.0 / 0.0, 0.0), vec2(-1e200, 0.0))) is none
+  expect targeter.flick(left)?.to == locked("a")
+}
+
+// Returns five to twenty enemies in the open. They stand on a grid, so some line up or coincide.
+fn standing_crowd(edit rng: random.Rng) -> List<Candidate<Text>> {
+  List.filled_by(5 + rng.below(16), id => {
+    at("{id}", 50.0 * F64(rng.below(16)), 50.0 * F64(rng.below(12)), 10.0 * rng.float())
+  })
+}
+
+test "in a standing crowd, a prompt flick straight back always returns" (seed: u64) {
+  var rng = random.new(seed)
+  crowd = standing_crowd(edit rng)
+  var targeter = looking_at(crowd, Settings { ..usual, flick_degrees: each(20.0, 60.0, 90.0) })
+  for _ in 0..50 {
+    start = targeter.target()?.id else panic("everything is selectable")
+    direction = vec2(F64(rng.below(9) - 4), F64(rng.below(9) - 4)).scale(0.1 + rng.float())
+    if targeter.flick(direction) is none { continue }
+    _ = targeter.update(frame(crowd, 1ms * rng.below(600)))
+    if rng.chance(0.5) { _ = targeter.display() }
+    expect targeter.flick(-direction)?.to == locked(start)
+    if rng.chance(0.5) { _ = targeter.cycle() }
+  }
+}
+
+test "a flick that's late or isn't opposite goes where it would with taking back off" (seed: u64) {
+  var rng = random.new(seed)
+  crowd = standing_crowd(edit rng)
+  var targeter = looking_at(crowd)
+  var plain = looking_at(crowd, Settings { ..usual, take_back_time: 0s })
+  var last_degrees = 0.0
+  for _ in 0..50 {
+    is_late = rng.chance(0.5)
+    next = frame(crowd, if is_late { 600ms } else { 16ms })
+    expect targeter.update(next) == plain.update(next)
+
+    degrees = last_degrees + if is_late { 180.0 } else { 299.8 * rng.float() - 149.9 }
+    direction = vec2(degrees.to_radians().cos(), degrees.to_radians().sin())
+    change = targeter.flick(direction)
+    expect change == plain.flick(direction)
+    if change is not none { last_degrees = degrees }
+  }
 }
