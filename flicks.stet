@@ -50,13 +50,14 @@ pub fn WayBack.choose(
   origin: Point,
   direction: Point,
 ) -> Id? {
+  claim result == if @is_taken(scene, only_kind, origin, direction) { some(@earlier) } else { none }
+
   if not scene.can_select(@earlier, only_kind) { return none }
   heading = try direction.normalize()
   first = try @direction.normalize()
-  is_opposite =
-    heading.cross(first).abs().atan2(-heading.dot(first)) <= opposite_degrees.to_radians()
+  off_opposite = heading.cross(first).abs().atan2(-heading.dot(first))
   ahead = (scene.sightings[@earlier].position - origin).dot(heading)
-  if is_opposite and ahead >= 0.0 { @earlier } else { none }
+  if off_opposite <= opposite_degrees.to_radians() and ahead >= 0.0 { @earlier } else { none }
 }
 
 // The rest is for claims.
@@ -105,4 +106,29 @@ pub spec fn is_best<Id: Key + Copy + Owned>(
         not (paid < lowest)
       }
     }
+}
+
+// Whether `second` is within 30 degrees of exactly opposite to `first`. Keep this apart from
+// `WayBack.choose`, which it checks.
+pub spec fn is_opposite(first: Point, second: Point) -> Bool {
+  first.normalize() is some(there)
+    and second.normalize() is some(back)
+    and back.cross(there).abs().atan2(-back.dot(there)) <= 30.0.to_radians()
+}
+
+// Whether a flick in this direction could go this far without going against it.
+pub spec fn is_not_against(offset: Point, direction: Point) -> Bool {
+  direction.normalize() is some(heading) and offset.dot(heading) >= 0.0
+}
+
+pub spec fn WayBack.is_taken(
+  self,
+  scene: Scene<Id>,
+  only_kind: Int?,
+  origin: Point,
+  direction: Point,
+) -> Bool {
+  is_opposite(@direction, direction)
+    and scene.can_select(@earlier, only_kind)
+    and is_not_against(scene.sightings[@earlier].position - origin, direction)
 }

@@ -81,6 +81,9 @@ pub type Targeter<Id: Key + Copy + Owned> {
   claim @settings.is_valid()
   claim if @is_locked { @current is some(held) and @cycling.ends_with(held.id) }
 
+  // Only a lock that the player made can be taken back.
+  claim if @way_back is not none { @is_locked and not @is_newly_passed }
+
   // Only a suggestion has rivals.
   claim if @is_locked or @current is none {
     every id: Id { @rivals.lead_of(id) is none }
@@ -208,18 +211,25 @@ pub fn Targeter.flick(edit self, direction: Point) -> Change<Id>? {
   claim if (old self).is_up_to_date() and result is none { identical(self, old self) }
   claim if result is not none { @is_on_first_turn() }
 
-  // It never goes backward.
+  // It never goes backward, and only going back can be exactly sideways.
   spec marked = (old self).flick_start()?.position else (old @drawn_at) else (old @latest.aim)
   claim if result is not none {
     @current is some(held)
       and direction.normalize() is some(heading)
-      and (held.position - marked).dot(heading) > 0.0
+      and if (old self).goes_back(marked, direction) {
+        (held.position - marked).dot(heading) >= 0.0
+      } else {
+        (held.position - marked).dot(heading) > 0.0
+      }
   }
 
-  // It takes the best in its cone, going by where things are in the latest frame.
+  // It goes back if it can, or else takes the best in its cone, going by where things are in the
+  // latest frame.
   spec start = (old self).flick_origin()
   claim if (old self).is_up_to_date() {
-    if flicks.has_choice(@latest, kind, start, direction, @settings.flick_degrees) {
+    if (old self).goes_back(start, direction) {
+      @locked_id() == (old @way_back)?.earlier
+    } else if flicks.has_choice(@latest, kind, start, direction, @settings.flick_degrees) {
       @locked_id() is some(id)
         and flicks.is_best(@latest, kind, id, start, direction, @settings.flick_degrees)
     } else {
@@ -481,7 +491,6 @@ fn Targeter.advance(edit self, elapsed: Duration) -> Reason {
 
   match current.follow(@latest, elapsed, @settings.grace) {
     :lost(loss) => {
-      @way_back = none
       can_pass = @settings.passes_lock and @is_locked and loss is :removed | :changed_kind
       if can_pass and @latest.best(current.kind) is some(heir) {
         @pass_lock_to(heir)
@@ -508,6 +517,7 @@ fn Targeter.suggest(edit self, choice: Id?) {
 
   @current = choice.map(id => Track.start(@latest, id))
   @is_locked = false
+  @way_back = none
   @rivals = Rivals.new()
 }
 
@@ -517,6 +527,7 @@ fn Targeter.pass_lock_to(edit self, heir: Id) {
   @cycling.visit(heir)
   @current = Track.start(@latest, heir)
   @is_newly_passed = true
+  @way_back = none
 }
 
 fn Targeter.lock_onto(edit self, take choice: Track<Id>, reason: Reason) -> Change<Id>? {
@@ -588,6 +599,10 @@ spec fn Targeter.flick_start(self) -> Track<Id>? {
 internal spec fn Targeter.flick_origin(self) -> Point {
   start = @flick_start() else return @drawn_at else @latest.aim
   if @position_of(start.id) is some(given) and given.is_finite() { given } else { start.position }
+}
+
+spec fn Targeter.goes_back(self, origin: Point, direction: Point) -> Bool {
+  @way_back is some(way) and way.is_taken(@latest, @locked_kind(), origin, direction)
 }
 
 // Whether the package has a candidate at this place, as the target, as what was displayed and as
