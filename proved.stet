@@ -1,5 +1,6 @@
 // Rules that span several calls. This file is only here for its proofs, and users can't import it.
 import vectors { Vec2 }
+import ./flicks { is_not_against, is_opposite }
 import ./targetlock {
   Change, Frame, Point, Reason, Settings, Stick, StickSettings, Target, Targeter,
 }
@@ -314,6 +315,58 @@ pub fn a_flick_goes_on_from_a_lost_marker(settings: Settings, calls: [Call]) -> 
       :input(input) => {
         change = input.send_to(edit targeter)
         spec is_passed = is_passed and change is none
+      }
+    }
+  }
+
+  proof_only(is_right)
+}
+
+// In any game, a flick that's soon after the one that made the lock, and opposite to it, locks the
+// target that that one started from. That has to be selectable, of the lock's kind and not against
+// the flick's direction. Any other flick is an ordinary one. This is judged from the changes that
+// were reported, by a clock that the package never sees.
+pub fn a_flick_can_be_taken_back(settings: Settings, calls: [Call]) -> ProofOnly<Bool> {
+  claim result
+
+  var targeter = Targeter<Int>.new(settings) catch _ { return proof_only(true) }
+  spec limit = settings.take_back_time.micros()
+  spec var is_right = true, earlier: Int? = none, first: Point = Vec2.zero(), waited = 0
+  for call in calls {
+    invariant is_right and targeter.is_up_to_date() and identical(targeter.settings, settings)
+    invariant targeter.has_way_back(earlier, first, limit - waited)
+
+    match call {
+      :update(frame) => {
+        change = targeter.update(frame) catch _ { continue }
+        spec waited += frame.elapsed.micros()
+        spec earlier = if change?.reason is some(:lost(_)) { none } else { earlier }
+      }
+      :display => _ = targeter.display()
+      :input(:flick(direction)) => {
+        spec before = targeter
+        spec is_due = waited < limit
+          and is_opposite(first, direction)
+          and earlier is some(id)
+          and before.can_select(id)
+          and before.kind_of(id) == before.target()?.kind
+          and before.position_of(id) is some(place)
+          and is_not_against(place - before.flick_origin(), direction)
+
+        change = targeter.flick(direction)
+        spec is_back = targeter.target()?.id == earlier and targeter.target()?.is_locked == true
+        spec is_right = is_right
+          and if is_due { is_back } else { before.flicked_as_usual(direction, targeter, change) }
+
+        if change is none { continue }
+        spec is_known = before.target()?.is_locked == true and not before.has_newly_passed_lock()
+        spec earlier = if is_known { before.target()?.id } else { before.press() }
+        spec first = direction
+        spec waited = 0
+      }
+      :input(input) => {
+        change = input.send_to(edit targeter)
+        spec earlier = if change is none { earlier } else { none }
       }
     }
   }

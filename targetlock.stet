@@ -98,6 +98,11 @@ pub type Targeter<Id: Key + Copy + Owned> {
   claim every pub method { identical(@settings, old @settings) }
   claim every pub method except [display] { identical(@drawn_at, old @drawn_at) }
 
+  // Any other call ends the chance to take back a flick exactly if it changes the target.
+  claim every pub method except [flick, update] {
+    identical(@way_back, if @target() == (old self).target() { old @way_back } else { none })
+  }
+
 pub fn Targeter.new(settings: Settings) -> Targeter<Id> fails BadSetting {
   claim succeeds == settings.is_valid()
   claim if succeeds {
@@ -235,6 +240,11 @@ pub fn Targeter.flick(edit self, direction: Point) -> Change<Id>? {
     } else {
       result is none
     }
+  }
+
+  // It can be taken back to the target that it started from, if there is one, for the whole time.
+  claim if result is not none {
+    @has_way_back((old self).flick_start()?.id, direction, @settings.take_back_time.micros())
   }
 
   // The player can't know where a newly passed lock is.
@@ -415,6 +425,11 @@ pub fn Targeter.update(edit self, frame: Frame<Id>) -> Change<Id>? fails BadFram
     }
   }
 
+  // The chance to take back a flick runs down, and ends with the lock's target.
+  claim if succeeds {
+    identical(@way_back, if is_kept { (old @way_back)?.after(frame.elapsed) } else { none })
+  }
+
   // Nobody is left facing, or about to use, something that the game has removed.
   claim if succeeds and @target() is some(target) {
     frame.candidates.any(each => each.id == target.id)
@@ -455,6 +470,7 @@ fn Targeter.advance(edit self, elapsed: Duration) -> Reason {
     and any _, sighting in (old @latest).sightings { sighting.is_selectable(kind) }
 
   claim if @current is some(held) { held.is_true_to(@latest) }
+  claim identical(@way_back, if followed is some(:kept(_)) { old @way_back } else { none })
   claim if not is_passed {
     identical(@cycling, old @cycling) and @is_newly_passed == old @is_newly_passed
   }
@@ -603,6 +619,46 @@ internal spec fn Targeter.flick_origin(self) -> Point {
 
 spec fn Targeter.goes_back(self, origin: Point, direction: Point) -> Bool {
   @way_back is some(way) and way.is_taken(@latest, @locked_kind(), origin, direction)
+}
+
+// The package's own record of the flick that can be taken back, which proved.stet shows to be
+// right.
+internal spec fn Targeter.has_way_back(self, earlier: Id?, first: Point, micros_left: Int) -> Bool {
+  if @way_back is some(way) {
+    earlier == way.earlier
+      and identical(way.direction, first)
+      and 0 < way.time_left.micros() == micros_left
+  } else {
+    earlier is none or micros_left <= 0
+  }
+}
+
+// Whether a flick with this result did what it would if nothing could be taken back.
+internal spec fn Targeter.flicked_as_usual(
+  self,
+  direction: Point,
+  after: Targeter<Id>,
+  change: Change<Id>?,
+) -> Bool {
+  if flicks.has_choice(
+    @latest,
+    @locked_kind(),
+    @flick_origin(),
+    direction,
+    @settings.flick_degrees,
+  ) {
+    after.locked_id() is some(id)
+      and flicks.is_best(
+        @latest,
+        @locked_kind(),
+        id,
+        @flick_origin(),
+        direction,
+        @settings.flick_degrees,
+      )
+  } else {
+    change is none
+  }
 }
 
 // Whether the package has a candidate at this place, as the target, as what was displayed and as
