@@ -58,7 +58,7 @@ demo/main.stet plays a longer scene, with a moving crowd and a pillar. To see it
 | `display()` | Returns the `Marker` to draw: its target, position and opacity. Call it only when you do draw, since it records what the player saw. |
 | `press()` | Returns the id that was last displayed, or none if that has been lost since. |
 | `lock()`, `release()`, `toggle_lock()` | Lock what `press` returns, or end the lock. A released target stays as the suggestion. |
-| `flick(direction)` | Locks the nearest candidate in that direction from the marker, favoring those in line. A lock keeps to its kind. If the marker's target has been lost, it starts where the marker was last drawn. If there's none that way, nothing changes. |
+| `flick(direction)` | Locks the nearest candidate in that direction from the marker, favoring those in line. A lock keeps to its kind. If the marker's target has been lost, it starts where the marker was last drawn. If there's none that way, nothing changes. A prompt flick in the opposite direction takes it back, as described below. |
 | `cycle()` | Locks the suggestion, and after that each other candidate of the lock's kind in turn, from left to right. Later rounds keep the same order. |
 | `switch_kind()` | Locks the best candidate of the next higher kind that has anything selectable, wrapping round to the lowest. It starts from the lock's kind, or else from the kind of what `press` returns. With neither, it goes to the lowest. If there's no other kind to go to, nothing changes. |
 | `target()` | Returns the current `Target`: its `id`, `kind`, `is_locked` and `is_obstructed`. |
@@ -81,6 +81,15 @@ A candidate may give a `kind`, which is any Int and is 0 by default, and its own
 - **A target whose kind changes is lost,** and so is what was last displayed. The same id may be suggested at once as its new kind, but can't be pressed until it has been displayed again.
 - **With `passes_lock` on,** a lock whose target is removed or changes kind passes to the best selectable candidate of the kind that it had. You get one `Change`, whose reason is the loss and whose `to` is locked. That's a turn of cycling, but isn't a display. Until the next display, or until the player moves the lock, a flick starts where it would with no lock.
 
+## Taking back a flick
+A flick that comes soon after another, and in the opposite direction, locks the earlier target again, even if something else is nearer or it's outside the cone.
+
+- **The earlier target** is the one whose marker the first flick started from, locked or only suggested. There's none if it started from the aim or from a lost marker.
+- **Soon** means that the frames accepted since add up to less than `take_back_time`. **Opposite** means within 30 degrees of exactly opposite.
+- **Only the latest flick that moved the lock** can be taken back. Locking, releasing, cycling, switching kinds or losing the lock's target ends the chance, even if the lock is passed on. An input that changes nothing leaves it.
+- **The flick is an ordinary one** unless the latest frame has the earlier target selectable and of the lock's kind, and going there isn't against the flick's direction.
+- **Going back is a flick like any other.** Its reason is `flicked`, it starts a new round of cycling, and it can be taken back in its turn.
+
 ## Settings
 A candidate's score is its `priority`, less a cost for being away from the aim and another for its distance. The aim is the middle of the screen, unless the frame gives one.
 
@@ -95,6 +104,7 @@ A candidate's score is its `priority`, less a cost for being away from the aim a
 | `switch_delay` | 150ms | …on every frame for this long. |
 | `flick_degrees` | 60 | How far to either side of a flick a candidate may lie. |
 | `passes_lock` | false | Whether a lock passes on when its target is removed or changes kind. |
+| `take_back_time` | 600ms | A flick can be taken back until this much time has passed. 0 turns that off. |
 
 An update takes time in proportion to the crowd. bench/main.stet measured about 0.02 ms for 1,000 candidates and 3 ms for 100,000. A round of cycling keeps the id of each candidate that it has visited or passed the lock to, until the round ends. That takes memory, but doesn't slow later calls.
 
@@ -111,13 +121,15 @@ Here a target is *gone* when a frame leaves it out, changes its kind, has it pas
 - Within a round, cycling doesn't come back to a target while another is selectable, is of the lock's kind if there's a lock, and hasn't had a turn since. That's so even if either was hidden, away or of another kind in between. Being passed the lock is a turn.
 - The marker's position is finite. It's the last finite one that an accepted frame gave its target, and a flick from that target starts there too.
 - With no lock, or with a passed one that hasn't been displayed or moved since, if what was last displayed has been lost, a flick starts where that marker was drawn, and only goes forward from there. If nothing has been displayed, or the last display gave no marker, it starts from the aim.
+- A flick goes back to the earlier target whenever the rules under Taking back a flick say so. Any other, such as one that's too late or isn't opposite, is an ordinary one.
 - `Stick` flicks exactly when it reaches `flick_tilt` within `flick_time` of leaving rest, provided that it has rested for `settle_time` since the last flick or slow push.
 
 **For each call:**
 - Scores follow the formula under Settings. When there's no target to keep and no lock to pass, the suggestion is a selectable candidate that no other outscores, and there's none only if nothing is selectable.
 - `lock` and `toggle_lock` go only to what a press acts on. A frame never starts a lock, and moves one only by passing it.
 - A lock passes exactly when passing is on, its target is removed or changes kind, and something of the kind that it had is selectable. It goes to one of those that no other of them outscores.
-- A flick starts from the lock unless that's newly passed, or else from what was displayed, or else as above. It leaves the lock on a selectable candidate in its cone if there is one, and no other there is nearer, counting sideways distance double. With a lock, only the lock's kind counts. It only goes forward, to where the latest frame has that candidate.
+- A flick starts from the lock unless that's newly passed, or else from what was displayed, or else as above. An ordinary one leaves the lock on a selectable candidate in its cone if there is one, and no other there is nearer, counting sideways distance double. It only goes forward, to where the latest frame has that candidate.
+- No flick goes backward, though one that takes another back may go exactly sideways. Each goes only to what's selectable, and with a lock, only to the lock's kind.
 - Cycling only goes to what's selectable, and moves whenever anything else is. With a lock, only the lock's kind counts.
 - Switching kinds goes to the next kind as described under Calls, and locks a selectable candidate that no other of that kind outscores. It changes nothing exactly when no other kind is selectable.
 - A flick, a new lock, a switch of kinds, a release or a frame with nothing inside its range and the slack ends a round of cycling. Passing the lock adds one turn to it. No other frame or display affects one, and an input that returns no `Change` changes nothing at all.
@@ -133,6 +145,7 @@ Here a target is *gone* when a frame leaves it out, changes its kind, has it pas
 ## What's only tested
 - The order in which candidates get their first turn of a round, and where it starts.
 - Which rival wins if several have led for long enough, and who wins a tie.
+- That a flick straight back always returns in a standing crowd of one kind. The proofs don't show that a reversed direction counts as opposite, and as not against the flick, once it's rounded.
 - The marker's opacity.
 - Which setting a refusal names, and which fault it names if a frame has several.
 
