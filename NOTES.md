@@ -35,8 +35,6 @@ Should taking back a flick override rules 6 and 9? The ticket "Let me take back 
 - A flick starts from the lock unless that's newly passed, or else from what was last displayed. It goes by the latest frame's positions, and ignores scores.
 - With no lock or a newly passed one, if what was last displayed has been lost, a flick starts where that marker was drawn. That holds until the next display, even if the id comes back. With no lock, cycling starts at the best instead.
 - A flick starts from the aim only if there's no lock or a newly passed one, and nothing has been displayed yet or the last display gave no marker.
-- A flick takes back the latest one that moved the lock, if it's within 30 degrees of opposite and the frames accepted since add up to less than `take_back_time`. It locks the target whose marker that one started from, if there was one and the latest frame has it in range.
-- Going back is a flick like any other, so it can be taken back in its turn. Any other input that changes something ends the chance, and so does losing the lock's target, even if the lock is passed on.
 - Only the latest frame says whether the earlier target can be gone back to. It may have been away, hidden or of another kind in between.
 - A flick from a newly passed lock starts from what was displayed, so taking it back goes there, and not to what the lock was passed to.
 - To a flick, a pixel to the side costs as much as two along its direction.
