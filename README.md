@@ -109,38 +109,52 @@ A candidate's score is its `priority`, less a cost for being away from the aim a
 An update takes time in proportion to the crowd. bench/main.stet measured about 0.02 ms for 1,000 candidates and 3 ms for 100,000. A round of cycling keeps the id of each candidate that it has visited or passed the lock to, until the round ends. That takes memory, but doesn't slow later calls.
 
 ## What's proved
-Here a target is *gone* when a frame leaves it out, changes its kind, has it past its range and the slack, or has had it hidden for the whole grace. A candidate is *selectable* when it's in view and in range. Its range is its own, if it gives one. Each of these holds at any settings.
+These rules hold through any game, at any settings. proved.stet has the claims that span several calls. The rules use a few words in a fixed sense:
+- A candidate is *selectable* when it's in view and in range. Its range is its own, if it gives one.
+- A target is *gone* when a frame leaves it out, changes its kind, has it past its range and the slack, or has had it hidden for the whole grace.
+- An *input* is a call of `lock`, `release`, `toggle_lock`, `flick`, `cycle` or `switch_kind`.
+- An *ordinary* flick is one that doesn't take another back. Its *cone* reaches `flick_degrees` to either side of its direction.
+- A *round* is cycling's memory of which candidates have had a turn.
 
-**Through any game,** going by the frames and a clock that the package never sees (proved.stet):
-- A press acts on what was last displayed until that's gone, and then on nothing.
-- A press never acts on something whose kind has changed since it was displayed, even if it has changed back.
-- No flick, cycle or frame takes a lock to another kind. A target's kind is the one that the latest frame gave it.
+Being hidden, leading, and a stick's push or rest are each timed from the first frame or reading that shows them. That one's own elapsed time doesn't count, so with slow frames each can really last longer than its setting.
+
+**Pressing and locking**
+- A press acts on what was last displayed until that's gone, and then on nothing. It never acts on something whose kind has changed since it was displayed, even if it has changed back.
+- `lock` and `toggle_lock` go only to what a press acts on. A frame never starts a lock, and moves one only by passing it on.
 - A frame takes a lock off its target exactly when that's gone, whatever the scores are. So an obstruction that's shorter than the grace never loses it.
-- A suggestion stays until it's gone or outscored, or the player acts.
-- The suggestion is steady. A rival takes it only by leading by more than the margin on every frame for the whole delay, and never sooner than that delay after it was suggested. Once a rival has led for that long, the suggestion does move. Anything selectable counts as leading a suggestion that has no finite position.
-- Within a round, cycling doesn't come back to a target while another is selectable, is of the lock's kind if there's a lock, and hasn't had a turn since. That's so even if either was hidden, away or of another kind in between. Being passed the lock is a turn.
-- The marker's position is finite. It's the last finite one that an accepted frame gave its target, and a flick from that target starts there too.
-- With no lock, or with a passed one that hasn't been displayed or moved since, if what was last displayed has been lost, a flick starts where that marker was drawn, and only goes forward from there. If nothing has been displayed, or the last display gave no marker, it starts from the aim.
-- A flick goes back to the earlier target whenever the rules under Taking back a flick say so. Any other, such as one that's too late or isn't opposite, is an ordinary one.
-- `Stick` flicks exactly when it reaches `flick_tilt` within `flick_time` of leaving rest, provided that it has rested for `settle_time` since the last flick or slow push.
+- A lock is passed on exactly when `passes_lock` is on, its target is removed or changes kind, and something of the kind that it had is selectable. It goes to the best scoring of those.
+- No flick, cycle or frame takes a lock to another kind. A target's kind is the one that the latest frame gave it.
 
-**For each call:**
-- Scores follow the formula under Settings. When there's no target to keep and no lock to pass, the suggestion is a selectable candidate that no other outscores, and there's none only if nothing is selectable.
-- `lock` and `toggle_lock` go only to what a press acts on. A frame never starts a lock, and moves one only by passing it.
-- A lock passes exactly when passing is on, its target is removed or changes kind, and something of the kind that it had is selectable. It goes to one of those that no other of them outscores.
-- A flick starts from the lock unless that's newly passed, or else from what was displayed, or else as above. An ordinary one leaves the lock on a selectable candidate in its cone if there is one, and no other there is nearer, counting sideways distance double. It only goes forward, to where the latest frame has that candidate.
-- No flick goes backward, though one that takes another back may go exactly sideways. Each goes only to what's selectable, and with a lock, only to the lock's kind.
-- Cycling only goes to what's selectable, and moves whenever anything else is. With a lock, only the lock's kind counts.
-- Switching kinds goes to the next kind as described under Calls, and locks a selectable candidate that no other of that kind outscores. It changes nothing exactly when no other kind is selectable.
-- A flick, a new lock, a switch of kinds, a release or a frame with nothing inside its range and the slack ends a round of cycling. Passing the lock adds one turn to it. No other frame or display affects one, and an input that returns no `Change` changes nothing at all.
-- A call returns a `Change` exactly when the target or its state changed, with the right `from`, `to` and `reason`.
+**The suggestion**
+- Scores follow the formula under Settings. When there's no target to keep and no lock to pass on, the best scoring selectable candidate is suggested. There's no suggestion then only if nothing is selectable.
+- A suggestion stays until it's gone or outscored, or the player acts.
+- A rival takes it only by leading by more than `switch_margin` on every frame for the whole `switch_delay`, all of it since the suggestion was made. Once a rival has led for that long, the suggestion does move. Anything selectable counts as leading a suggestion that has no finite position.
+
+**Flicks**
+- A flick starts from the lock. With no lock, it starts from what was last displayed, or from where that was drawn if it has been lost. If the last display gave no marker, or there hasn't been one, it starts from the aim.
+- After a lock is passed on, a flick starts where it would with no lock, until the next display or until the player moves the lock.
+- A flick goes only to what's selectable, and with a lock, only to the lock's kind. It never goes backward from where it starts.
+- An ordinary flick leaves the lock on the nearest such candidate that the latest frame has ahead and in its cone, counting sideways distance double. If there's none, nothing changes.
+- A flick goes back to the earlier target whenever the rules under Taking back a flick say so. Any other, such as one that's too late or isn't opposite, is an ordinary one.
+- `Stick` flicks exactly when it reaches `flick_tilt` within `flick_time` of leaving rest, provided that it has rested for `settle_time` since the last flick or slow push. So a stick that's swung straight across, without that rest, doesn't flick back.
+
+**Cycling and switching kinds**
+- Cycling goes only to what's selectable, and with a lock, only to the lock's kind. It moves whenever there's somewhere else to go.
+- Within a round, it doesn't come back to a target while it could go to another that hasn't had a turn since. That's so even if either was hidden, away or of another kind in between. Being passed the lock is a turn.
+- Any input but `cycle` ends the round, if it changes the target or its state. So does a frame with nothing inside its range and the slack. Nothing else does, not even losing the lock.
+- Switching kinds goes to the next kind as described under Calls, and locks its best scoring selectable candidate. It changes nothing exactly when no other kind is selectable.
+
+**What your game is told**
+- A frame or an input returns a `Change` exactly when the target or its state changed, with the right `from`, `to` and `reason`. An input that returns none changes nothing at all.
 - The marker is on the target. It's obstructed exactly when the latest frame hides it.
-- Exactly the bad settings, frames and stick readings are refused, so the position of something that's marked as not visible never gets a frame refused. A refused frame or reading changes nothing.
+- The marker's position is finite. It's the last finite one that an accepted frame gave its target, and a flick from that target starts there too.
+- Exactly the bad settings, frames and stick readings are refused. The position of something that's marked as not visible never gets a frame refused. A refused frame or reading changes nothing.
 - The fault that a refused frame names is real, and belongs to the candidate that it names, if any.
 
-**Where the proofs stop:**
+**Where the proofs stop**
 - They're checked with Int ids, and can't tell whether your game calls `display` just when it draws.
-- Scores and a flick's geometry are compared as F64s, with the same rounding and the same vector functions as the code uses. Any finite number is accepted. But if the aim or the marker is some 1e16 pixels away or more, rounding hides the differences between candidates, and which is best means little. A flick whose direction is as long as 1e200, or as short as 1e-200, does nothing. An own range can also let in a distance so far past the settings' range, some 1e308 times, that its score overflows.
+- They're about scores and angles as F64s round them, with the same vector functions as the code uses. So a case that's exactly on an edge can fall either way, such as the edge of a cone, or an earlier target that's exactly to the side.
+- Any finite number is accepted, but huge ones make the choice mean little. That happens if the aim or the marker is some 1e16 pixels away or more, or if an own range lets in a distance some 1e308 times the settings' range. A flick whose direction is as long as 1e200, or as short as 1e-200, does nothing.
 
 ## What's only tested
 - The order in which candidates get their first turn of a round, and where it starts.
