@@ -1,0 +1,39 @@
+#!/bin/sh
+# Releases games that import the package, each from a project of its own. A release in this folder
+# doesn't show that they can be, since a game's release checks the package again, for its own ids.
+set -eu
+
+package=$PWD
+work=$(mktemp -d)
+trap 'rm -rf "$work"' EXIT
+
+# Makes the program on standard input into the project $1, releases it, and runs the release.
+release() (
+  cd "$work"
+  stet new "$1" tool empty >&2
+  cd "$1"
+  sed 's|^import targetlock |import local/targetlock |' > src/main.stet
+  stet add "$package" local/targetlock >&2
+  stet release >&2
+  "out/$1" > "$work/$1.out"
+)
+
+sed -n '/^```stet$/,/^```$/p' README.md | grep -v '^```' | release example
+sed -n '/^It prints:$/,/^[^ ]/s/^    //p' README.md | diff - "$work/example.out"
+
+release demo < demo/main.stet
+sed -n '/"""$/,/"""$/p' demo/main.tests | sed -n '/"""/!s/^    //p' | diff - "$work/demo.out"
+
+release every_call < test/games/every_call.stet
+diff - "$work/every_call.out" <<END
+found: 1
+display: 1
+press: 1
+locked: 1
+released: 1
+locked: 1
+flicked: 2
+cycled: 1
+switched_kind: 3
+target: 3
+END
