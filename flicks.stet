@@ -1,5 +1,5 @@
 // Decides which candidate a flick means.
-import ./scene { Point, Scene }
+import ./scene { Choice, Point, Scene }
 
 // A pixel to the side of a flick's line costs as much as this many along it.
 const sideways_cost = 2.0
@@ -15,9 +15,9 @@ pub fn choose<Id: Key + Copy + Owned>(
   origin: Point,
   direction: Point,
   degrees: F64,
-) -> Id? {
-  claim if result is some(id) {
-    is_best(scene, only_kind, id, origin, direction, degrees)
+) -> Choice<Id>? {
+  claim if result is some(choice) {
+    scene.offers(choice, none) and is_best(scene, only_kind, choice.id, origin, direction, degrees)
   } else {
     not has_choice(scene, only_kind, origin, direction, degrees)
   }
@@ -49,15 +49,18 @@ pub fn WayBack.choose(
   only_kind: Int?,
   origin: Point,
   direction: Point,
-) -> Id? {
-  claim result == if @is_taken(scene, only_kind, origin, direction) { some(@earlier) } else { none }
+) -> Choice<Id>? {
+  claim (result is not none) == @is_taken(scene, only_kind, origin, direction)
+  claim if result is some(choice) { choice.id == @earlier and scene.offers(choice, none) }
 
-  if not scene.can_select(@earlier, only_kind) { return none }
+  sighting = try scene.sightings.get(@earlier)
+  if not sighting.is_selectable(only_kind) { return none }
   heading = try direction.normalize()
   first = try @direction.normalize()
   off_opposite = heading.cross(first).abs().atan2(-heading.dot(first))
-  ahead = (scene.sightings[@earlier].position - origin).dot(heading)
-  if off_opposite <= opposite_degrees.to_radians() and ahead >= 0.0 { @earlier } else { none }
+  ahead = (sighting.position - origin).dot(heading)
+  is_back = off_opposite <= opposite_degrees.to_radians() and ahead >= 0.0
+  if is_back { Choice { id: @earlier, sighting } } else { none }
 }
 
 // The rest is for claims.

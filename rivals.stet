@@ -1,5 +1,5 @@
 // Keeps a suggestion steady, by making its rivals earn its place.
-import ./scene { Scene }
+import ./scene { Choice, Scene }
 import ./settings { Settings }
 
 // How long each candidate that's clearly better than the suggestion has been so. Each is timed
@@ -16,12 +16,15 @@ pub fn Rivals.advance(
   scene: Scene<Id>,
   elapsed: Duration,
   settings: Settings,
-) -> Id? {
+) -> Choice<Id>? {
   proved require scene.sightings.has(suggestion)
 
   // Nothing that's only about as good ever wins.
-  claim if result is some(winner) { scene.puts_ahead(winner, suggestion, settings) }
-  claim if settings.is_valid() { result != suggestion }
+  claim if result is some(winner) {
+    scene.offers(winner, none) and scene.puts_ahead(winner.id, suggestion, settings)
+  }
+
+  claim if settings.is_valid() { result?.id != suggestion }
 
   // Each lead is timed afresh after a break, and the first to last for the delay wins.
   claim every id: Id {
@@ -29,17 +32,21 @@ pub fn Rivals.advance(
       == lengthen((old self).lead_of(id), scene.puts_ahead(id, suggestion, settings), elapsed)
   }
 
-  claim if result is some(winner) { is_long_enough(@lead_of(winner), settings) }
+  claim if result is some(winner) { is_long_enough(@lead_of(winner.id), settings) }
   claim every id: Id {
     if is_long_enough(@lead_of(id), settings) {
-      result is some(winner) and not (scene.sightings[id].score > scene.sightings[winner].score)
+      result is some(winner) and not (scene.sightings[id].score > winner.sighting.score)
     }
   }
 
   // With no finite position, the suggestion has no score to defend, and any rival leads it.
-  holder = scene.sightings[suggestion]
-  is_undefended = not holder.position.is_finite()
-  score_to_beat = holder.score + settings.switch_margin
+  score_to_beat = if scene.sightings.get(suggestion) is some(holder)
+      and holder.position.is_finite() {
+    some(holder.score + settings.switch_margin)
+  } else {
+    none
+  }
+
   var leads = Map<Id, Duration>()
   for id, sighting in scene.sightings {
     invariant every leader, _ in leads { scene.puts_ahead(leader, suggestion, settings) }
@@ -51,7 +58,8 @@ pub fn Rivals.advance(
       )
     }
 
-    if sighting.is_selectable() and (is_undefended or sighting.score > score_to_beat) {
+    is_beaten = score_to_beat is some(score) and not (sighting.score > score)
+    if sighting.is_selectable() and not is_beaten {
       leads[id] = if @leads.get(id) is some(lead) { lead + elapsed } else { 0s }
     }
   }

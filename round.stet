@@ -2,7 +2,7 @@
 //
 // It goes by which candidates have had their turn, and uses their positions only to order those
 // that haven't. So however they move, none is skipped and none gets two turns.
-import ./scene { Point, Scene }
+import ./scene { Choice, Point, Scene }
 import ./track { Track }
 
 // The number of each candidate's latest turn, and how many turns there have been. A round can hold
@@ -15,10 +15,12 @@ pub fn Round.new() -> Round<Id> { Round { last_turn: Map(), turns: 0 } }
 // Returns the selectable candidate whose turn is next. Those that haven't had one come first,
 // starting with `start` and sweeping right from it, or with the best if there's no start. After
 // those comes the one that has waited longest.
-pub fn Round.next(self, scene: Scene<Id>, only_kind: Int?, start: Track<Id>?) -> Id? {
-  claim if result is some(id) { scene.can_select(id, only_kind) }
+pub fn Round.next(self, scene: Scene<Id>, only_kind: Int?, start: Track<Id>?) -> Choice<Id>? {
+  claim if result is some(choice) { scene.offers(choice, only_kind) }
   claim every waiting: Id {
-    if scene.can_select(waiting, only_kind) { result is some(id) and not @owes_turn(waiting, id) }
+    if scene.can_select(waiting, only_kind) {
+      result is some(choice) and not @owes_turn(waiting, choice.id)
+    }
   }
 
   newcomer = if start is some(from) {

@@ -80,6 +80,10 @@ pub fn Sighting.is_selectable(self, only_kind: Int? = none) -> Bool {
 // A frame that has been checked and scored. Its sightings are in the order of the candidates.
 pub data Scene<Id: Key + Copy + Owned> { aim: Point, sightings: Map<Id, Sighting> }
 
+// A candidate that was picked from a scene. Its sighting comes with it, since looking that up by id
+// would leave a guard that a game's release may not be able to prove.
+pub data Choice<Id: Key + Copy + Owned> { id: Id, sighting: Sighting }
+
 // The scene before the first frame.
 pub fn Scene.empty() -> Scene<Id> { Scene { aim: Vec2.zero(), sightings: Map() } }
 
@@ -190,9 +194,9 @@ pub fn Scene.cheapest<Id: Key + Copy + Owned, Cost: Ordered + Plain>(
   self,
   only_kind: Int?,
   cost_of: pure fn(Id, Sighting) -> Cost?,
-) -> Id? {
-  claim if result is some(id) {
-    @can_select(id, only_kind) and cost_of(id, @sightings[id]) is not none
+) -> Choice<Id>? {
+  claim if result is some(choice) {
+    @offers(choice, only_kind) and cost_of(choice.id, choice.sighting) is not none
   }
 
   claim every id, sighting in @sightings {
@@ -201,7 +205,7 @@ pub fn Scene.cheapest<Id: Key + Copy + Owned, Cost: Ordered + Plain>(
     }
   }
 
-  claim if result is some(id) and cost_of(id, @sightings[id]) is some(lowest) {
+  claim if result is some(choice) and cost_of(choice.id, choice.sighting) is some(lowest) {
     every other, sighting in @sightings {
       if sighting.is_selectable(only_kind) and cost_of(other, sighting) is some(cost) {
         not (cost < lowest)
@@ -209,11 +213,10 @@ pub fn Scene.cheapest<Id: Key + Copy + Owned, Cost: Ordered + Plain>(
     }
   }
 
-  var best: (Id, Cost)? = none
+  var best: (Choice<Id>, Cost)? = none
   for id, sighting in @sightings {
     invariant if best is some((leader, lowest)) {
-      @can_select(leader, only_kind)
-        and identical(cost_of(leader, @sightings[leader]), some(lowest))
+      @offers(leader, only_kind) and identical(cost_of(leader.id, leader.sighting), some(lowest))
     }
 
     invariant every other, seen in @sightings {
@@ -227,16 +230,16 @@ pub fn Scene.cheapest<Id: Key + Copy + Owned, Cost: Ordered + Plain>(
     if not sighting.is_selectable(only_kind) { continue }
     cost = cost_of(id, sighting) else continue
     if best is some((_, lowest)) and not (cost < lowest) { continue }
-    best = (id, cost)
+    best = (Choice { id, sighting }, cost)
   }
 
-  best.map(((id, _)) => id)
+  best.map(((choice, _)) => choice)
 }
 
 // Returns the selectable candidate that has the highest score.
-pub fn Scene.best(self, only_kind: Int? = none) -> Id? {
-  claim if result is some(id) {
-    @favors(id, only_kind)
+pub fn Scene.best(self, only_kind: Int? = none) -> Choice<Id>? {
+  claim if result is some(choice) {
+    @offers(choice, none) and @favors(choice.id, only_kind)
   } else {
     every id: Id { not @can_select(id, only_kind) }
   }
@@ -258,7 +261,7 @@ pub fn Scene.kind_after(self, start: Int?) -> Int? {
     if start == sighting.kind { none } else { some((has_wrapped, sighting.kind)) }
   })
 
-  @sightings[example].kind
+  example.sighting.kind
 }
 
 // The rest is for claims.
@@ -378,6 +381,11 @@ pub spec fn Frame.puts_ahead(self, rival: Id, holder: Id, settings: Settings) ->
         }
     }
   }
+}
+
+// Whether this is one of the scene's selectable candidates, with its own sighting.
+pub spec fn Scene.offers(self, choice: Choice<Id>, only_kind: Int?) -> Bool {
+  @can_select(choice.id, only_kind) and identical(@sightings[choice.id], choice.sighting)
 }
 
 pub spec fn Scene.favors(self, id: Id, only_kind: Int?) -> Bool {

@@ -3,7 +3,7 @@ import ./helpers { at, frame, hidden, usual }
 
 fn scene_of(frame: Frame<Text>) -> Scene<Text> { Scene.of_frame(frame, usual) }
 
-fn best_of(candidates: [Candidate<Text>]) -> Text? { scene_of(frame(candidates)).best() }
+fn best_of(candidates: [Candidate<Text>]) -> Text? { scene_of(frame(candidates)).best()?.id }
 
 test "a score is the priority, less the costs of being off the aim and far away" {
   scene = scene_of(frame([at("door", 650.0, distance: 5.0, priority: 2.0)]))
@@ -38,7 +38,7 @@ test "a tie goes to the earlier candidate" {
 
 test "the aim can be moved from the middle" {
   aimed = Frame { ..frame([at("middle", 400.0), at("edge", 50.0)]), aim: vec2(100.0, 300.0) }
-  expect scene_of(aimed).best() == "edge"
+  expect scene_of(aimed).best()?.id == "edge"
 }
 
 test "nothing that's hidden, off the screen or out of range is chosen" {

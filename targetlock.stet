@@ -7,7 +7,7 @@ must only panic explicitly
 import ./flicks { WayBack }
 import ./rivals { Rivals, is_long_enough, lengthen }
 import ./round { Round }
-import ./scene { Scene }
+import ./scene { Choice, Scene }
 import ./settings as tuning
 import ./stick
 import ./track { Track }
@@ -253,9 +253,9 @@ pub fn Targeter.flick(edit self, direction: Point) -> Change<Id>? {
   choice = @way_back?.choose(@latest, @locked_kind(), origin, direction)
     else flicks.choose(@latest, @locked_kind(), origin, direction, @settings.flick_degrees)
     else return none
-  if @locked_id() == choice { return none }
+  if @locked_id() == choice.id { return none }
 
-  change = @lock_onto(Track.start(@latest, choice), :flicked)
+  change = @lock_onto(Track.start(choice), :flicked)
   if seen is some(earlier) and @settings.take_back_time > 0s {
     @way_back = WayBack { earlier: earlier.id, direction, time_left: @settings.take_back_time }
   }
@@ -285,8 +285,8 @@ pub fn Targeter.cycle(edit self) -> Change<Id>? {
   choice = try @cycling.next(@latest, @locked_kind(), @anchor())
 
   // Staying put isn't a turn.
-  if @locked_id() == choice { return none }
-  @lock_onto(Track.start(@latest, choice), :cycled)
+  if @locked_id() == choice.id { return none }
+  @lock_onto(Track.start(choice), :cycled)
 }
 
 // Locks the best candidate of the next higher kind that has anything selectable, wrapping around to
@@ -309,7 +309,7 @@ pub fn Targeter.switch_kind(edit self) -> Change<Id>? {
 
   kind = try @latest.kind_after(@anchor()?.kind)
   choice = try @latest.best(kind)
-  @lock_onto(Track.start(@latest, choice), :switched_kind)
+  @lock_onto(Track.start(choice), :switched_kind)
 }
 
 // Takes in a frame. One that's refused changes nothing.
@@ -528,20 +528,20 @@ fn Targeter.advance(edit self, elapsed: Duration) -> Reason {
   }
 }
 
-fn Targeter.suggest(edit self, choice: Id?) {
-  proved require if choice is some(id) { @can_select(id) }
+fn Targeter.suggest(edit self, choice: Choice<Id>?) {
+  proved require if choice is some(made) { @latest.offers(made, none) }
 
-  @current = choice.map(id => Track.start(@latest, id))
+  @current = choice.map(made => Track.start(made))
   @is_locked = false
   @way_back = none
   @rivals = Rivals.new()
 }
 
-fn Targeter.pass_lock_to(edit self, heir: Id) {
-  proved require @is_locked and @can_select(heir)
+fn Targeter.pass_lock_to(edit self, heir: Choice<Id>) {
+  proved require @is_locked and @latest.offers(heir, none)
 
-  @cycling.visit(heir)
-  @current = Track.start(@latest, heir)
+  @cycling.visit(heir.id)
+  @current = Track.start(heir)
   @is_newly_passed = true
   @way_back = none
 }

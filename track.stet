@@ -1,5 +1,5 @@
 // Follows one candidate from frame to frame, and decides when it's lost.
-import ./scene { Frame, Point, Scene }
+import ./scene { Choice, Frame, Point, Scene }
 import ./settings { Settings }
 
 pub data Track<Id: Key + Copy + Owned> {
@@ -19,12 +19,11 @@ pub fn Followed.track(self) -> Track<Id>? {
   if self is :kept(track) { track } else { none }
 }
 
-// Starts to follow one of the scene's selectable candidates.
-pub fn Track.start(scene: Scene<Id>, id: Id) -> Track<Id> {
-  proved require scene.can_select(id)
+// Starts to follow a selectable candidate.
+pub fn Track.start(choice: Choice<Id>) -> Track<Id> {
+  proved require choice.sighting.is_selectable()
 
-  sighting = scene.sightings[id]
-  Track { id, kind: sighting.kind, position: sighting.position }
+  Track { id: choice.id, kind: choice.sighting.kind, position: choice.sighting.position }
 }
 
 pub fn Track.follow(self, scene: Scene<Id>, elapsed: Duration, grace: Duration) -> Followed<Id> {

@@ -15,7 +15,7 @@ release() (
   sed 's|^import targetlock |import local/targetlock |' > src/main.stet
   stet add "$package" local/targetlock >&2
   stet release >&2
-  "out/$1" > "$work/$1.out"
+  out/main > "$work/$1.out"
 )
 
 sed -n '/^```stet$/,/^```$/p' README.md | grep -v '^```' | release example
