@@ -37,3 +37,6 @@ cycled: 1
 switched_kind: 3
 target: 3
 END
+
+release other_ids < test/games/other_ids.stet
+printf '%s: true\n' optional record variant tuple | diff - "$work/other_ids.out"
