@@ -14,7 +14,10 @@ release() (
   cd "$1"
   sed 's|^import targetlock |import local/targetlock |' > src/main.stet
   stet add "$package" local/targetlock >&2
-  stet release >&2
+  stet release > log 2>&1 || { cat log; exit 1; }
+
+  # A claim that the game has to prove may be too hard with another game's ids.
+  if grep '^Proved .* claim' log; then exit 1; fi
   out/main > "$work/$1.out"
 )
 
