@@ -161,6 +161,7 @@ Being hidden, leading, and a stick's push or rest are each timed from the first 
 - Which rival wins if several have led for long enough, and who wins a tie.
 - That a flick straight back always returns in a standing crowd of one kind. The proofs don't show that a reversed direction counts as opposite, and as not against the flick, once it's rounded.
 - The marker's opacity.
+- That a game which imports the package can be released. test/release.sh releases the example above, the demo, and games that use every call, with several types of id.
 - Which setting a refusal names, and which fault it names if a frame has several.
 
 tests/ has examples of each rule, and random games in a moving crowd, at random settings, screens, aims, kinds and ranges. A separate referee works out what each call should return. stick.tests compares `Stick` with a model, on random readings and settings.

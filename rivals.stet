@@ -10,7 +10,7 @@ pub type Rivals<Id: Key + Copy + Owned> { leads: Map<Id, Duration> }
 pub fn Rivals.new() -> Rivals<Id> { Rivals { leads: Map() } }
 
 // Counts one more frame, and returns the best of the rivals that have now led for long enough.
-pub fn Rivals.advance(
+internal fn Rivals.advance(
   edit self,
   suggestion: Id,
   scene: Scene<Id>,

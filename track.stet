@@ -20,7 +20,7 @@ pub fn Followed.track(self) -> Track<Id>? {
 }
 
 // Starts to follow a selectable candidate.
-pub fn Track.start(choice: Choice<Id>) -> Track<Id> {
+internal fn Track.start(choice: Choice<Id>) -> Track<Id> {
   proved require choice.sighting.is_selectable()
 
   Track { id: choice.id, kind: choice.sighting.kind, position: choice.sighting.position }

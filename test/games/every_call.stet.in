@@ -1,5 +1,5 @@
 // A game with Int ids that uses every call, for test/release.sh to release.
-import targetlock { Candidate, Change, Frame, Settings, Stick, Targeter }
+import local/targetlock { Candidate, Change, Frame, Settings, Stick, Targeter }
 import vectors { vec2 }
 
 fn report(change: Change<Int>?) {

@@ -1,5 +1,5 @@
 // A game with ids of several other types, for test/release.sh to release.
-import targetlock { Candidate, Frame, Settings, Targeter }
+import local/targetlock { Candidate, Frame, Settings, Targeter }
 import vectors { vec2 }
 
 data Handle { slot: Int, name: Text }
