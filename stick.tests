@@ -67,6 +67,54 @@ test "settle_time says how long the stick has to rest" {
   expect flicks_in([1.0, 0.0, 0.0, -1.0], settings.settle_time - 1us, settings) == [0]
 }
 
+// Returns the readings that flick, counting from 1, at 16 ms each.
+fn flicks_at(tilts: [(F64, F64)], settings: StickSettings = StickSettings {}) -> List<Int> {
+  var stick = Stick.new(settings), found = List<Int>()
+  for index, (x, y) in tilts {
+    flick = stick.read(vec2(x, y), 16ms) else continue
+    expect flick == vec2(x, y)
+    found.push(index + 1)
+  }
+
+  found
+}
+
+fn along_x(tilts: [F64]) -> List<(F64, F64)> { tilts.map(x => (x, 0.0)) }
+
+test "a stick that's swung across and held flicks back, and can be swung back again" {
+  tilts = [0.0, 1.0, 1.0, 0.0, 0.0, -1.0, -1.0, -1.0, -1.0, 1.0, 1.0, 1.0]
+  expect flicks_at(along_x(tilts)) == [2, 8, 12]
+}
+
+test "a swing has to be within 30 degrees of opposite" {
+  expect flicks_at(along_x([0.0, 1.0]) + List.filled(3, (-0.8, 0.4))) == [2, 5]
+  expect flicks_at(along_x([0.0, 1.0]) + List.filled(5, (-0.8, 0.5))) == [2]
+}
+
+test "a swing that settles on the way is one ordinary flick" {
+  expect flicks_at(along_x([0.0, 1.0, 1.0, 0.0, 0.0, 0.0, -1.0, -1.0, -1.0, -1.0])) == [2, 7]
+}
+
+test "a break starts a swing's time again" {
+  expect flicks_at(along_x([0.0, 1.0, 0.0, -0.8, -0.8, -0.2, -0.8, -0.8, 0.0])) == [2]
+}
+
+test "settle_time says how long a swing has to be held" {
+  settings = StickSettings { settle_time: each(5ms, 2s) }
+  expect flicks_in([1.0, -1.0, -1.0], settings.settle_time, settings) == [0, 2]
+  expect flicks_in([1.0, -1.0, -1.0], settings.settle_time - 1us, settings) == [0]
+}
+
+test "a slow push across isn't a swing once the stick has settled" {
+  tilts = List.filled(12, -0.4) + List.filled(5, -1.0)
+  expect flicks_at(along_x([0.0, 1.0, 0.0, 0.0, 0.0]) + along_x(tilts)) == [2]
+}
+
+test "a slow push gives nothing to swing back from" {
+  tilts = [0.0].list() + List.filled(12, 0.4) + [1.0].list() + List.filled(5, -1.0)
+  expect flicks_at(along_x(tilts)).is_empty()
+}
+
 test "bad readings and settings are refused" {
   expect flicks_in([0.0 / 0.0]) fails :bad_tilt
   expect flicks_in([0.0], -1ms) fails :negative_elapsed

@@ -1,5 +1,5 @@
 import random
-import targetlock { Candidate, Change, Settings, Targeter }
+import targetlock { Candidate, Change, Settings, Stick, Targeter }
 import vectors { vec2 }
 import ../helpers { at, cycled, frame, hidden, locked, looking_at, suggested, usual }
 import ./room { left, locked_in, loot, right, show }
@@ -23,6 +23,17 @@ test "a flick back locks the earlier target, starts a new round and isn't a disp
   expect targeter.flick(left) == Change { from: locked("b"), to: locked("a"), reason: :flicked }
   expect targeter.press() == "b"
   expect cycled(edit targeter, 3) == "cba"
+}
+
+test "swinging the stick straight over takes a flick back" {
+  var targeter = locked_in(yard), stick = Stick.new(), visits = ""
+  for tilt in [0.0, 1.0, 1.0, 0.0, 0.0, -1.0, -1.0, -1.0] {
+    _ = show(edit targeter, yard)
+    direction = stick.read(vec2(tilt, 0.0), 16ms) else continue
+    visits.add(targeter.flick(direction)?.to?.id else ".")
+  }
+
+  expect visits == "ba"
 }
 
 test "the earlier target may have been only suggested" {
