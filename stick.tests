@@ -124,30 +124,62 @@ test "bad readings and settings are refused" {
   expect Stick.new(StickSettings { settle_time: -1ms }) fails BadSetting { name: "settle_time", .. }
 }
 
-data Sample { time: Duration, amount: F64 }
+fn tilt_toward(degrees: Int, amount: F64 = 1.0) -> Point {
+  angle = F64(degrees).to_radians()
+  vec2(angle.cos(), angle.sin()).scale(amount)
+}
 
-// A model that looks at the whole recording, one push at a time. It returns the time of each flick.
-fn flick_times(samples: [Sample], settings: StickSettings) -> List<Duration> {
-  var times = List<Duration>(), is_armed = true
+data Sample { index: Int, time: Duration, amount: F64, degrees: Int }
+
+fn Sample.reaches(self, settings: StickSettings) -> Bool { @amount >= settings.flick_tilt }
+
+fn Sample.is_across(self, flick: Sample, settings: StickSettings) -> Bool {
+  turn = (@degrees - flick.degrees).floor_mod(360)
+  @index > flick.index and @reaches(settings) and 150 <= turn <= 210
+}
+
+// Returns the first sample of a push that completes a swing back from this flick.
+fn swing_in(push: [Sample], flick: Sample, settings: StickSettings) -> Sample? {
+  for run in push.chunks_by(sample => sample.is_across(flick, settings)) {
+    end = run.first_where(sample => sample.time - run[0].time >= settings.settle_time)
+    if run[0].is_across(flick, settings) and end is some(sample) { return sample }
+  }
+
+  none
+}
+
+// A model that looks at the whole recording, one push at a time. It returns each flick's index.
+fn modeled_flicks(samples: [Sample], settings: StickSettings) -> List<Int> {
+  var found = List<Int>(), is_armed = true, unsettled: Sample? = none
   for run in samples.chunks_by(sample => sample.amount <= settings.rest_tilt) {
     start = run[0].time
     length = run[run.size - 1].time - start
     if run[0].amount <= settings.rest_tilt {
       is_armed = is_armed or length >= settings.settle_time
+      if is_armed { unsettled = none }
       continue
     }
 
-    peak = run.first_where(sample => sample.amount >= settings.flick_tilt)
+    peak = run.first_where(sample => sample.reaches(settings))
     if is_armed and peak is some(sample) and sample.time - start <= settings.flick_time {
-      times.push(sample.time)
+      found.push(sample.index)
+      unsettled = sample
+    }
+
+    while unsettled is some(flick) and swing_in(run, flick, settings) is some(swing) {
+      found.push(swing.index)
+      unsettled = swing
     }
 
     is_nudge = peak is none and length <= settings.flick_time
     is_armed = is_armed and is_nudge
   }
 
-  times
+  found
 }
+
+// Some pairs of these are a degree inside 30 of opposite, and some are a degree outside.
+const headings = [0, 29, 149, 180, 211, 270]
 
 test "a stick agrees with the model, at any settings" (seed: u64) {
   var rng = random.new(seed)
@@ -159,21 +191,44 @@ test "a stick agrees with the model, at any settings" (seed: u64) {
     settle_time: 10ms * rng.below(8),
   }
 
-  var stick = Stick.new(settings), samples = List<Sample>(), found = List<Duration>()
-  var time = 0s, step = 0
-  for _ in 0..200 {
+  var stick = Stick.new(settings), samples = List<Sample>(), found = List<Int>()
+  var time = 0s, step = 0, degrees = 0
+  for index in 0..200 {
     // The stick mostly drifts, and sometimes jumps. The grid makes it land right on the limits.
     step = if rng.chance(0.3) { rng.below(9) } else { (step + rng.between(-1, 1)).clamp(0, 8) }
-    amount = F64(step) / 8.0
-    tilt = [vec2(amount, 0.0), vec2(0.0, -amount)][rng.below(2)]
+    if rng.chance(0.3) { degrees = headings[rng.below(headings.size)] }
+    tilt = tilt_toward(degrees, F64(step) / 8.0)
     elapsed = 10ms * rng.below(4)
     time += elapsed
-    samples.push(Sample { time, amount })
+    samples.push(Sample { index, time, amount: tilt.length(), degrees })
     if stick.read(tilt, elapsed) is some(direction) {
       expect direction == tilt
-      found.push(time)
+      found.push(index)
     }
   }
 
-  expect found == flick_times(samples, settings)
+  expect found == modeled_flicks(samples, settings)
+}
+
+test "a stick that springs past the middle for less than the settle time never flicks back" (
+  seed: u64,
+) {
+  var rng = random.new(seed)
+  settle_ms = rng.between(1, 100)
+  var stick = Stick.new(StickSettings { settle_time: 1ms * settle_ms })
+  degrees = rng.below(360)
+  expect stick.read(tilt_toward(degrees), 16ms) is not none
+  for _ in 0..20 {
+    // However long it was since the last reading, it has only just been seen past the middle.
+    var elapsed_ms = rng.below(200), past_ms = 0
+    while past_ms < settle_ms {
+      tilt = tilt_toward(degrees + 180 + rng.between(-40, 40), min(rng.float() * 3.0, 1.0))
+      expect stick.read(tilt, 1ms * elapsed_ms) is none
+      elapsed_ms = rng.below(40)
+      past_ms += elapsed_ms
+    }
+
+    rebound = tilt_toward(degrees, 0.4 + rng.float() * 0.6)
+    expect stick.read(rebound, 1ms * rng.below(200)) is none
+  }
 }
