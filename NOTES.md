@@ -19,6 +19,7 @@ Should taking back a flick override rules 6 and 9? The ticket "Let me take back 
 10. When enemies of one kind stand in the open and in range, a flick from one and a prompt flick straight back return me to it.
 11. A flick that's too late to take another back, or isn't opposite to it, is an ordinary one.
 12. A game that imports the package can be released, whichever calls it uses.
+13. A stick that springs past the middle for less than the settle time never flicks back.
 
 ## Other rules that a player would notice
 - An own range must be finite and above 0, visible or not. It's checked after the priority, and before the id.

@@ -62,7 +62,7 @@ demo/main.stet plays a longer scene, with a moving crowd and a pillar. To see it
 | `cycle()` | Locks the suggestion, and after that each other candidate of the lock's kind in turn, from left to right. Later rounds keep the same order. |
 | `switch_kind()` | Locks the best candidate of the next higher kind that has anything selectable, wrapping round to the lowest. It starts from the lock's kind, or else from the kind of what `press` returns. With neither, it goes to the lowest. If there's no other kind to go to, nothing changes. |
 | `target()` | Returns the current `Target`: its `id`, `kind`, `is_locked` and `is_obstructed`. |
-| `Stick.read(tilt, elapsed)` | Turns analog readings into flicks. It ignores slow pushes, wobble and a stick that springs past the middle. `StickSettings` tunes it. |
+| `Stick.read(tilt, elapsed)` | Turns analog readings into flicks. It ignores slow pushes, wobble and a stick that springs briefly past the middle. Swinging it back is a flick, as described below. `StickSettings` tunes it. |
 
 A call that changes the target or its state returns a `Change`, with `from`, `to` and a `reason`: `found`, `outscored`, `obstructed`, `revealed`, `lost(removed)`, `lost(out_of_range)`, `lost(hidden_too_long)`, `lost(changed_kind)`, `locked`, `released`, `flicked`, `cycled` or `switched_kind`.
 
@@ -90,6 +90,13 @@ A flick that comes soon after another, and in the opposite direction, locks the 
 - **The flick is an ordinary one** unless the latest frame has the earlier target selectable and of the lock's kind, and going there isn't against the flick's direction.
 - **Going back is a flick like any other.** Its reason is `flicked`, it starts a new round of cycling, and it can be taken back in its turn.
 
+## Swinging the stick back
+After a flick, the stick has to rest for `settle_time` (30ms by default) before a push can be another. Until it has, holding it *across* is a flick too.
+
+- **Across** means reaching `flick_tilt`, within 30 degrees of exactly opposite to that flick.
+- **It has to last for `settle_time` without a break,** timed from the first such reading. The reading that completes it gives the flick, with its own tilt, and that can be swung back from in its turn.
+- **`Stick` can't tell why it's across.** A spring, or a roll round the rim, that stays across for that long counts too. Raise `settle_time` if your players' sticks spring for longer.
+
 ## Settings
 A candidate's score is its `priority`, less a cost for being away from the aim and another for its distance. The aim is the middle of the screen, unless the frame gives one.
 
@@ -116,7 +123,7 @@ These rules hold through any game, at any settings. proved.stet has the claims t
 - An *ordinary* flick is one that doesn't take another back. Its *cone* reaches `flick_degrees` to either side of its direction.
 - A *round* is cycling's memory of which candidates have had a turn.
 
-Being hidden, leading, and a stick's push or rest are each timed from the first frame or reading that shows them. That one's own elapsed time doesn't count, so with slow frames each can really last longer than its setting.
+Being hidden, leading, and a stick's push, rest or time across are each timed from the first frame or reading that shows them. That one's own elapsed time doesn't count, so with slow frames each can really last longer than its setting.
 
 **Pressing and locking**
 - A press acts on what was last displayed until that's gone, and then on nothing. It never acts on something whose kind has changed since it was displayed, even if it has changed back.
@@ -136,7 +143,8 @@ Being hidden, leading, and a stick's push or rest are each timed from the first 
 - A flick goes only to what's selectable, and with a lock, only to the lock's kind. It never goes backward from where it starts.
 - An ordinary flick leaves the lock on the nearest such candidate that the latest frame has ahead and in its cone, counting sideways distance double. If there's none, nothing changes.
 - A flick goes back to the earlier target whenever the rules under Taking back a flick say so. Any other, such as one that's too late or isn't opposite, is an ordinary one.
-- `Stick` flicks exactly when it reaches `flick_tilt` within `flick_time` of leaving rest, provided that it has rested for `settle_time` since the last flick or slow push. So a stick that's swung straight across, without that rest, doesn't flick back.
+- `Stick` flicks exactly when it reaches `flick_tilt` within `flick_time` of leaving rest, provided that it has rested for `settle_time` since the last flick or slow push, or else when it completes a swing, as described under Swinging the stick back.
+- A flick of the stick is never followed by another in less than `settle_time`, wherever it springs to.
 
 **Cycling and switching kinds**
 - Cycling goes only to what's selectable, and with a lock, only to the lock's kind. It moves whenever there's somewhere else to go.
@@ -160,6 +168,7 @@ Being hidden, leading, and a stick's push or rest are each timed from the first 
 - The order in which candidates get their first turn of a round, and where it starts.
 - Which rival wins if several have led for long enough, and who wins a tie.
 - That a flick straight back always returns in a standing crowd of one kind. The proofs don't show that a reversed direction counts as opposite, and as not against the flick, once it's rounded.
+- That a stick which springs past the middle again and again, each time for less than `settle_time`, never flicks back. The proofs don't show that a tilt within 30 degrees of opposite is past the middle.
 - The marker's opacity.
 - That a game which imports the package can be released. test/release.sh releases the example above, the demo, and games that use every call, with several types of id.
 - Which setting a refusal names, and which fault it names if a frame has several.

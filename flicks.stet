@@ -4,7 +4,7 @@ import ./scene { Choice, Point, Scene }
 // A pixel to the side of a flick's line costs as much as this many along it.
 const sideways_cost = 2.0
 
-// How far from exactly opposite a flick may be, and still take another back.
+// How far from exactly opposite a flick may be, and still take another back or be a swing.
 const opposite_degrees = 30.0
 
 // Returns the nearest candidate that's within `degrees` of the direction, favoring those in line
@@ -32,6 +32,15 @@ pub fn choose<Id: Key + Copy + Owned>(
   })
 }
 
+// Whether a flick in the `second` direction reverses one in the `first`.
+pub fn reverses(first: Point, second: Point) -> Bool {
+  claim result == is_opposite(first, second)
+
+  there = first.normalize() else return false
+  back = second.normalize() else return false
+  back.cross(there).abs().atan2(-back.dot(there)) <= opposite_degrees.to_radians()
+}
+
 // The chance to take back a flick, which went from the `earlier` target in this direction.
 pub data WayBack<Id: Key + Copy + Owned> { earlier: Id, direction: Point, time_left: Duration }
 
@@ -56,10 +65,8 @@ pub fn WayBack.choose(
   sighting = try scene.sightings.get(@earlier)
   if not sighting.is_selectable(only_kind) { return none }
   heading = try direction.normalize()
-  first = try @direction.normalize()
-  off_opposite = heading.cross(first).abs().atan2(-heading.dot(first))
   ahead = (sighting.position - origin).dot(heading)
-  is_back = off_opposite <= opposite_degrees.to_radians() and ahead >= 0.0
+  is_back = reverses(@direction, direction) and ahead >= 0.0
   if is_back { Choice { id: @earlier, sighting } } else { none }
 }
 
@@ -112,7 +119,7 @@ pub spec fn is_best<Id: Key + Copy + Owned>(
 }
 
 // Whether `second` is within 30 degrees of exactly opposite to `first`. Keep this apart from
-// `WayBack.choose`, which it checks.
+// `reverses`, which it checks.
 pub spec fn is_opposite(first: Point, second: Point) -> Bool {
   first.normalize() is some(there)
     and second.normalize() is some(back)

@@ -1,6 +1,6 @@
 // Rules that span several calls. This file is only here for its proofs, and users can't import it.
 import vectors { Vec2 }
-import ./flicks { is_not_against, is_opposite }
+import ./flicks { is_not_against, is_opposite, reverses }
 import ./targetlock {
   Change, Frame, Point, Reason, Settings, Stick, StickSettings, Target, Targeter,
 }
@@ -419,14 +419,17 @@ fn streak(so_far: Duration?, is_true: Bool, elapsed: Duration) -> Duration? {
 }
 
 // With any settings and readings, a stick flicks exactly when it reaches flick_tilt while it's
-// armed. A flick or a slow push disarms it, and only resting for settle_time arms it again.
+// armed, or has been held across from its last flick for settle_time without being armed since. A
+// flick or a slow push disarms it, and only resting for settle_time arms it again.
 pub fn stick_obeys_its_settings(settings: StickSettings, readings: [(Point, Duration)]) -> Bool {
   claim result
 
   var stick = Stick.new(settings) catch _ { return true }
   var is_armed = true, rested_for: Duration? = none, pushed_for: Duration? = none
+  var last_flick: Point? = none, across_for: Duration? = none
   for (tilt, elapsed) in readings {
-    invariant stick.fits(settings, is_armed, rested_for, pushed_for)
+    invariant settings.is_valid() and stick.fits(settings, is_armed, rested_for, pushed_for)
+    invariant stick.has_swing(last_flick, across_for) and if is_armed { last_flick is none }
 
     flick = stick.read(tilt, elapsed) catch _ { continue }
     is_at_rest = tilt.length() <= settings.rest_tilt
@@ -434,10 +437,45 @@ pub fn stick_obeys_its_settings(settings: StickSettings, readings: [(Point, Dura
     pushed_for = streak(pushed_for, not is_at_rest, elapsed)
     if rested_for is some(time) and time >= settings.settle_time { is_armed = true }
     if pushed_for is some(time) and time > settings.flick_time { is_armed = false }
+    if is_armed { last_flick = none }
 
-    is_due = is_armed and tilt.length() >= settings.flick_tilt
+    is_reached = tilt.length() >= settings.flick_tilt
+    is_across = is_reached and last_flick is some(first) and reverses(first, tilt)
+    across_for = streak(across_for, is_across, elapsed)
+    is_held_across = across_for is some(time) and time >= settings.settle_time
+    is_due = (is_armed and is_reached) or is_held_across
     if (flick is not none) != is_due { return false }
-    if is_due { is_armed = false }
+    if is_due {
+      is_armed = false
+      last_flick = tilt
+      across_for = none
+    }
+  }
+
+  true
+}
+
+// Whatever a stick did before, a flick is never followed by another in less than settle_time,
+// wherever it springs to. The next reading's own time doesn't count, so a slow frame is no help.
+pub fn a_brief_spring_never_flicks(
+  edit stick: Stick,
+  settle_time: Duration,
+  flick: (Point, Duration),
+  spring: [(Point, Duration)],
+) -> Bool {
+  proved require stick.settles_in(settle_time)
+
+  claim result
+
+  _ = (stick.read(flick.0, flick.1) catch _ { none }) else return true
+  var waited: Duration? = none
+  for (tilt, elapsed) in spring {
+    invariant stick.settles_in(settle_time) and stick.has_waited_at_most(waited)
+
+    second = stick.read(tilt, elapsed) catch _ { continue }
+    waited = streak(waited, true, elapsed)
+    if waited is some(time) and time >= settle_time { break }
+    if second is not none { return false }
   }
 
   true

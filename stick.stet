@@ -1,4 +1,5 @@
 // Picks out flicks from the readings of an analog stick.
+import ./flicks { reverses }
 import ./scene { Point }
 import ./settings { BadSetting, check_setting, check_time }
 
@@ -11,7 +12,8 @@ pub data StickSettings {
   // A push that takes longer than this to get there isn't a flick.
   flick_time: Duration = 150ms,
   // How long the stick has to rest after a push. Without this, a stick that's let go would flick
-  // the other way as it springs past the middle.
+  // the other way as it springs past the middle. A stick that's swung across and held there for
+  // this long does flick back.
   settle_time: Duration = 30ms,
 }
 
@@ -29,7 +31,14 @@ BadReading is Shown {
 // Each Duration is the time since the first reading in that phase.
 type Phase = ready | pushing(Duration) | spent | settling(Duration)
 
-pub type Stick { settings: StickSettings, phase: Phase = :ready }
+pub type Stick {
+  settings: StickSettings,
+  phase: Phase = :ready,
+  // The tilt of the latest flick, until the stick has settled.
+  last_flick: Point? = none,
+  // The time since the first reading that was across from that flick, if the latest one was.
+  across_for: Duration? = none,
+}
 
 pub fn Stick.new(settings: StickSettings = StickSettings {}) -> Stick fails BadSetting {
   claim succeeds == settings.is_valid()
@@ -57,8 +66,18 @@ pub fn Stick.read(edit self, tilt: Point, elapsed: Duration) -> Point? fails Bad
 
   amount = tilt.length()
   @phase = if amount <= @settings.rest_tilt { @after_rest(elapsed) } else { @after_push(elapsed) }
-  if @phase is not :pushing(_) or amount < @settings.flick_tilt { return none }
+  if @phase is :ready { @last_flick = none }
+
+  is_far_enough = amount >= @settings.flick_tilt
+  is_across = is_far_enough and @last_flick is some(first) and reverses(first, tilt)
+  @across_for = if is_across { @across_for.map(time => time + elapsed) else 0s } else { none }
+
+  is_quick_push = is_far_enough and @phase is :pushing(_)
+  is_swing = @across_for is some(time) and time >= @settings.settle_time
+  if not (is_quick_push or is_swing) { return none }
   @phase = :spent
+  @last_flick = tilt
+  @across_for = none
   tilt
 }
 
@@ -100,4 +119,19 @@ internal spec fn Stick.fits(
     :spent => not is_armed and rested_for is none
     :settling(time) => not is_armed and rested_for == time
   }
+}
+
+// The stick's own records of a swing, which proved.stet shows to be right.
+internal spec fn Stick.has_swing(self, last_flick: Point?, across_for: Duration?) -> Bool {
+  identical(@last_flick, last_flick) and @across_for == across_for
+}
+
+internal spec fn Stick.settles_in(self, time: Duration) -> Bool { @settings.settle_time == time }
+
+// Whether the stick isn't armed, and has counted no more than this toward settling or a swing.
+internal spec fn Stick.has_waited_at_most(self, waited: Duration?) -> Bool {
+  @phase is :spent | :settling(_)
+    and (if waited is some(most) { most >= 0s })
+    and (if @phase is :settling(time) { waited is some(most) and time <= most })
+    and (if @across_for is some(time) { waited is some(most) and time <= most })
 }
