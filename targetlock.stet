@@ -277,6 +277,12 @@ pub fn Targeter.cycle(edit self) -> Change<Id>? {
 
   claim if result is none { identical(self, old self) }
 
+  // It never strands the player on another kind than they were looking at, if it can help it.
+  spec meant = kind else (old self).displayed_kind()
+  claim every id: Id {
+    if meant is not none and @latest.can_select(id, meant) { @locked_kind() == meant }
+  }
+
   // It moves whenever there's somewhere to go.
   claim every id: Id {
     if @latest.can_select(id, kind) and (old self).locked_id() != id { result is not none }

@@ -57,9 +57,15 @@ fn Referee.selectable(self) -> List<Candidate<Int>> {
   @crowd.filter(member => @is_in_view(member) and member.distance <= @range_of(member))
 }
 
-// Returns what a flick or cycling may go to.
+// Returns what a flick may go to.
 fn Referee.reachable(self) -> List<Candidate<Int>> {
   @selectable().filter(member => @locked_id() is none or @told?.kind == member.kind)
+}
+
+// Returns what cycling may go to.
+fn Referee.cyclable(self) -> List<Candidate<Int>> {
+  alike = @selectable().filter(member => @seen is some(id) and @kind_of(id) == member.kind)
+  if @locked_id() is not none or alike.is_empty() { @reachable() } else { alike }
 }
 
 fn Referee.is_too_far(self, member: Candidate<Int>) -> Bool {
@@ -111,7 +117,7 @@ fn Referee.expect_move(edit self, change: Change<Int>?, to: Target<Int>?, reason
 fn Referee.expect_fair_turn(self, id: Int) {
   // Nothing gets another turn while one that could be reached hasn't had a turn since.
   if @last_turn.get(id) is some(previous) {
-    expect @reachable().all(member => @last_turn.get(member.id) is some(turn) and turn >= previous)
+    expect @cyclable().all(member => @last_turn.get(member.id) is some(turn) and turn >= previous)
   }
 }
 
@@ -250,9 +256,9 @@ fn Referee.check_ordinary_flick(edit self, change: Change<Int>?, origin: Point, 
 }
 
 fn Referee.whose_turn(self) -> Int? {
-  newcomers = @reachable().filter(member => not @last_turn.has(member.id))
+  newcomers = @cyclable().filter(member => not @last_turn.has(member.id))
   if newcomers.is_empty() {
-    return @reachable().min_by(member => @last_turn[member.id])?.id
+    return @cyclable().min_by(member => @last_turn[member.id])?.id
   }
 
   start = @start() else return @best_of(newcomers)?.id
@@ -272,7 +278,7 @@ fn Referee.whose_turn(self) -> Int? {
 }
 
 fn Referee.check_cycle(edit self, change: Change<Int>?) {
-  others = @reachable().filter(member => @locked_id() != member.id)
+  others = @cyclable().filter(member => @locked_id() != member.id)
   expect (change is none) == others.is_empty()
   id = change?.to?.id else return
   expect others.any(member => member.id == id)
