@@ -46,7 +46,6 @@ Should taking back a flick override rules 6 and 9? The ticket "Let me take back 
 - A flick, a new lock, a switch of kinds or a release starts a new round of cycling. A loss doesn't, even if the lock is passed on, so killing one of five leaves the other four to visit.
 - A round remembers turns by id, whatever the kinds.
 - Hidden candidates that are nearby keep a round alive, however long they stay hidden. A frame ends one only if nothing is inside the range and its slack.
-- If the lock is lost partway through a round and isn't passed on, cycling skips a suggestion that has had its turn.
 - Cycling with nowhere else to go isn't a turn, and leaves the round as it was.
 - A tie goes to the candidate that's earlier in the frame's list.
 - Huge finite numbers are accepted, though the choice may then mean little. README.md gives the limit.

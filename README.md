@@ -59,7 +59,7 @@ demo/main.stet plays a longer scene, with a moving crowd and a pillar. To see it
 | `press()` | Returns the id that was last displayed, or none if that has been lost since. |
 | `lock()`, `release()`, `toggle_lock()` | Lock what `press` returns, or end the lock. A released target stays as the suggestion. |
 | `flick(direction)` | Locks the nearest candidate in that direction from the marker, favoring those in line. A lock keeps to its kind. If the marker's target has been lost, it starts where the marker was last drawn. If there's none that way, nothing changes. A prompt flick in the opposite direction takes it back, as described below. |
-| `cycle()` | Locks the suggestion, and after that each other candidate of the lock's kind in turn, from left to right. Later rounds keep the same order. |
+| `cycle()` | Locks the suggestion, with the exceptions below, and after that each other candidate of the lock's kind in turn, from left to right. Later rounds keep the same order. |
 | `switch_kind()` | Locks the best candidate of the next higher kind that has anything selectable, wrapping round to the lowest. It starts from the lock's kind, or else from the kind of what `press` returns. With neither, it goes to the lowest. If there's no other kind to go to, nothing changes. |
 | `target()` | Returns the current `Target`: its `id`, `kind`, `is_locked` and `is_obstructed`. |
 | `Stick.read(tilt, elapsed)` | Turns analog readings into flicks. It ignores slow pushes, wobble and a stick that springs briefly past the middle. Swinging it back is a flick, as described below. `StickSettings` tunes it. |
@@ -77,9 +77,18 @@ A candidate may give a `kind`, which is any Int and is 0 by default, and its own
     Candidate { id: "door", position: vec2(390.0, 300.0), distance: 1.5, kind: 5, range: 2.0 }
 
 - **An own range** replaces the settings' range for being selectable, and for the slack. Scores still use the settings' range.
-- **A lock keeps to its kind** through flicks and cycling. With no lock, every kind is considered.
+- **A lock keeps to its kind** through flicks and cycling. With no lock, a flick considers every kind.
+- **With no lock, cycling keeps to the kind of what `press` returns,** even if another kind is still waiting for a turn. If that's none, or nothing of that kind is selectable, it considers every kind.
 - **A target whose kind changes is lost,** and so is what was last displayed. The same id may be suggested at once as its new kind, but can't be pressed until it has been displayed again.
 - **With `passes_lock` on,** a lock whose target is removed or changes kind passes to the best selectable candidate of the kind that it had. You get one `Change`, whose reason is the loss and whose `to` is locked. That's a turn of cycling, but isn't a display. Until the next display, or until the player moves the lock, a flick starts where it would with no lock.
+
+## When cycling doesn't lock the suggestion
+With no lock, `cycle` starts from what `press` returns, which is what the player last saw. So it may lock something other than `target()` when:
+
+- **The suggestion has had its turn.** A round outlasts a lost lock for as long as anything is nearby, so that turn may have been minutes ago. Whatever has had none, or has waited longer, goes first.
+- **The suggestion isn't selectable,** since it's hidden or a little out of range. Cycling passes over it, though `lock` would take it.
+- **The suggestion has moved since the last display.** Cycling starts from what was displayed.
+- **A press acts on nothing,** as before the first display or once what was displayed is lost. Cycling starts at the best scorer that hasn't had a turn, which a steady suggestion may not be.
 
 ## Taking back a flick
 A flick that comes soon after another, and in the opposite direction, locks the earlier target again, even if something else is nearer or it's outside the cone.
@@ -147,8 +156,8 @@ Being hidden, leading, and a stick's push, rest or time across are each timed fr
 - A flick of the stick is never followed by another in less than `settle_time`, wherever it springs to.
 
 **Cycling and switching kinds**
-- Cycling goes only to what's selectable, and with a lock, only to the lock's kind. It moves whenever there's somewhere else to go.
-- Within a round, it doesn't come back to a target while it could go to another that hasn't had a turn since. That's so even if either was hidden, away or of another kind in between. Being passed the lock is a turn.
+- Cycling goes only to what's selectable, and with a lock, only to the lock's kind. With no lock, it keeps to the kind of what a press acts on whenever something of that kind is selectable. It moves whenever there's somewhere else to go.
+- Within a round, it doesn't come back to a target while the rule above lets it go to another that hasn't had a turn since. That's so even if either was hidden, away or of another kind in between. Being passed the lock is a turn.
 - Any input but `cycle` ends the round, if it changes the target or its state. So does a frame with nothing inside its range and the slack. Nothing else does, not even losing the lock.
 - Switching kinds goes to the next kind as described under Calls, and locks its best scoring selectable candidate. It changes nothing exactly when no other kind is selectable.
 

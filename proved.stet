@@ -179,9 +179,9 @@ spec fn heir_in(change: Change<Int>?) -> Int? {
 }
 
 // In any game, cycling doesn't come back to `served` in the same round while `waiting` is
-// selectable, is of the lock's kind if there's a lock, and hasn't had a turn since, wherever and
-// whatever either of them has been in between. Being passed the lock is a turn. Only the player or
-// a frame with nothing nearby, hidden or not, can end the round.
+// selectable, is of the kind that cycling keeps to if there's one, and hasn't had a turn since,
+// wherever and whatever either of them has been in between. Being passed the lock is a turn. Only
+// the player or a frame with nothing nearby, hidden or not, can end the round.
 pub fn cycling_is_fair(
   settings: Settings,
   waiting: Int,
@@ -211,11 +211,14 @@ pub fn cycling_is_fair(
       }
       :display => _ = targeter.display()
       :input(input) => {
+        spec pressed_kind = targeter.displayed_kind()
         change = input.send_to(edit targeter) else continue
         spec turn = if change.reason is :released { none } else { change.to?.id }
         spec was_owed = is_owed and change.reason is :cycled
-        spec is_eligible =
-          is_selectable and (change.from?.is_locked != true or change.from?.kind == kind)
+
+        // With no lock, it only leaves the kind of what a press acts on if it considers them all.
+        spec is_open = change.from?.is_locked != true and change.to?.kind != pressed_kind
+        spec is_eligible = is_selectable and (is_open or change.to?.kind == kind)
         spec is_fair = is_fair and not (turn == served and was_owed and is_eligible)
         spec is_owed = turn != waiting and (turn == served or was_owed)
       }

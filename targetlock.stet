@@ -263,9 +263,9 @@ pub fn Targeter.flick(edit self, direction: Point) -> Change<Id>? {
   change
 }
 
-// Locks the next candidate of the lock's kind in turn. With no lock, any kind will do, and it's the
-// displayed suggestion unless that has had its turn. A round of turns outlasts a lost target, and
-// any other change by the player ends it.
+// Locks the next candidate of the lock's kind in turn. With no lock, it starts with what a press
+// acts on and keeps to that kind, but any will do if there's nothing of it to select. A round of
+// turns outlasts a lost target, and any other change by the player ends it.
 pub fn Targeter.cycle(edit self) -> Change<Id>? {
   spec kind = (old self).locked_kind()
 
@@ -288,7 +288,7 @@ pub fn Targeter.cycle(edit self) -> Change<Id>? {
     if @latest.can_select(id, kind) and (old self).locked_id() != id { result is not none }
   }
 
-  choice = try @cycling.next(@latest, @locked_kind(), @anchor())
+  choice = try @cycling.next(@latest, @kind_to_cycle(), @anchor())
 
   // Staying put isn't a turn.
   if @locked_id() == choice.id { return none }
@@ -568,6 +568,12 @@ fn Targeter.lock_onto(edit self, take choice: Track<Id>, reason: Reason) -> Chan
 // a suggestion only once it has been displayed.
 fn Targeter.anchor(self) -> Track<Id>? {
   if @is_locked { @current } else { @displayed }
+}
+
+// Returns the kind that cycling keeps to, or none if any will do.
+fn Targeter.kind_to_cycle(self) -> Int? {
+  kind = try @anchor()?.kind
+  if @is_locked or @latest.best(kind) is not none { kind } else { none }
 }
 
 fn Targeter.locked_id(self) -> Id? {
