@@ -126,21 +126,24 @@ pub fn a_lock_outlasts_a_brief_obstruction(
   }
 }
 
-// In any game, a rival takes the suggestion only once it has led by more than the margin on every
-// frame for the whole delay, and the suggestion never outlasts such a lead. So the marker can't
-// flicker: nothing is outscored until it has been the suggestion for at least the delay. One that
-// changes kind is lost, so it's a new suggestion even if it's suggested again at once.
+// In any game, a rival takes the suggestion only in a frame that shows it leading by more than the
+// margin, once such frames add up to the whole delay, and the suggestion never outlasts that. The
+// only frames that may come between are those that hide it in range, for less than the grace. So
+// the marker can't flicker: nothing is outscored until it has been the suggestion for at least the
+// delay. One that changes kind is lost, so it's a new suggestion even if it's suggested again at
+// once.
 pub fn the_suggestion_is_steady(settings: Settings, rival: Int, calls: [Call]) -> ProofOnly<Bool> {
   claim result
 
   var targeter = Targeter<Int>.new(settings) catch _ { return proof_only(true) }
   spec delay = settings.switch_delay.micros()
+  spec grace = settings.grace.micros()
   spec var is_steady = true
-  spec var now = 0, suggested_since = 0, leading_since: Int? = none
+  spec var now = 0, suggested_since = 0, led_for: Int? = none, hidden_since: Int? = none
   for call in calls {
     invariant is_steady and identical(targeter.settings, settings)
-    invariant is_time_since(targeter.lead_of(rival), leading_since, now)
-    invariant suggested_since <= (leading_since else now) <= now
+    invariant targeter.lead_of(rival)?.micros() == led_for
+    invariant 0 <= (led_for else 0) <= now - suggested_since
 
     spec before = targeter.suggested_id()
     spec var is_new = false
@@ -149,8 +152,12 @@ pub fn the_suggestion_is_steady(settings: Settings, rival: Int, calls: [Call]) -
         change = targeter.update(frame) catch _ { continue }
         spec now += frame.elapsed.micros()
         spec is_ahead = before is some(holder) and frame.puts_ahead(rival, holder, settings)
-        spec leading_since = if is_ahead { some(leading_since else now) } else { none }
-        spec is_due = leading_since is some(since) and now - since >= delay
+        spec hidden_since = if frame.shows(rival) { none } else { some(hidden_since else now) }
+        spec is_paused =
+          frame.hides_in_range(rival, settings) and now - (hidden_since else now) < grace
+        spec longer = if led_for is some(time) { time + frame.elapsed.micros() } else { 0 }
+        spec led_for = if is_ahead { some(longer) } else if is_paused { led_for } else { none }
+        spec is_due = is_ahead and longer >= delay
         spec has_won = change?.reason == :outscored and targeter.suggested_id() == rival
         spec is_new = change?.reason == :lost(:changed_kind)
         spec is_steady = is_steady
@@ -163,7 +170,7 @@ pub fn the_suggestion_is_steady(settings: Settings, rival: Int, calls: [Call]) -
 
     spec is_new = is_new or targeter.suggested_id() != before
     spec suggested_since = if is_new { now } else { suggested_since }
-    spec leading_since = if is_new { none } else { leading_since }
+    spec led_for = if is_new { none } else { led_for }
   }
 
   proof_only(is_steady)

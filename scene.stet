@@ -338,6 +338,12 @@ pub spec fn Frame.shows(self, id: Id) -> Bool {
   any candidate in @candidates { candidate.id == id and candidate.shows_in(self) }
 }
 
+pub spec fn Frame.hides_in_range(self, id: Id, settings: Settings) -> Bool {
+  any candidate in @candidates {
+    candidate.id == id and candidate.is_in_range(settings) and not candidate.shows_in(self)
+  }
+}
+
 pub spec fn Frame.has_nearby(self, id: Id, settings: Settings) -> Bool {
   any candidate in @candidates {
     candidate.id == id and candidate.is_near_enough_to_keep(settings)

@@ -15,12 +15,14 @@ type Referee {
   aim: Point = vec2(0.0, 0.0),
   crowd: List<Candidate<Int>> = [],
   now: Duration = 0s,
+  elapsed: Duration = 0s,
   hidden_since: Map<Int, Duration> = Map(),
   // The last finite position that each candidate was given.
   places: Map<Int, Point> = Map(),
   // The candidates whose kind the latest frame changed.
   transformed: List<Int> = [],
-  // When each candidate began to lead the suggestion by the margin.
+  // When each candidate began to lead the suggestion by the margin, moved on by the time of each
+  // frame that has hidden it since.
   leading_since: Map<Int, Duration> = Map(),
   // The target, going only by the changes that were reported.
   told: Target<Int>? = none,
@@ -130,6 +132,7 @@ fn Referee.observe(edit self, frame: Frame<Int>) {
   @screen = frame.screen
   @aim = frame.aim else vec2(@screen.x / 2.0, @screen.y / 2.0)
   @now += frame.elapsed
+  @elapsed = frame.elapsed
   for member in frame.candidates {
     if member.position.is_finite() { @places[member.id] = member.position }
   }
@@ -138,6 +141,13 @@ fn Referee.observe(edit self, frame: Frame<Int>) {
   @hidden_since = Map.of(hiding, member => (member.id, @hidden_since.get(member.id) else @now))
   if @seen is some(id) and @loss(id) is not none { @seen = none }
   if @crowd.all(member => @is_too_far(member)) { @last_turn.clear() }
+}
+
+// Whether this candidate is in range, and hidden for less than the grace.
+fn Referee.is_paused(self, id: Int) -> Bool {
+  member = @member(id) else return false
+  since = @hidden_since.get(id) else return false
+  member.distance <= @range_of(member) and @now - since < @settings.grace
 }
 
 fn Referee.check_update(edit self, change: Change<Int>?) {
@@ -151,7 +161,12 @@ fn Referee.check_update(edit self, change: Change<Int>?) {
       not holder.position.is_finite() or @score(member) - @score(holder) > margin
     })
 
-    @leading_since = Map.of(leaders, member => (member.id, @leading_since.get(member.id) else @now))
+    var starts = Map.of(leaders, member => (member.id, @leading_since.get(member.id) else @now))
+    for id, since in @leading_since {
+      if @is_paused(id) { starts[id] = since + @elapsed }
+    }
+
+    @leading_since = starts
     delay = @settings.switch_delay
     winner = @best_of(leaders.filter(member => @now - @leading_since[member.id] >= delay))
     if winner is not none { return @expect_move(change, winner, :outscored) }
