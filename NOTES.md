@@ -20,6 +20,7 @@ Should taking back a flick override rules 6 and 9? The ticket "Let me take back 
 11. A flick that's too late to take another back, or isn't opposite to it, is an ordinary one.
 12. A game that imports the package can be released, whichever calls it uses.
 13. A stick that springs past the middle for less than the settle time never flicks back.
+14. A rival takes the suggestion only after it has been seen to lead for the whole delay, and was never seen not to lead in between.
 
 ## Other rules that a player would notice
 - An own range must be finite and above 0, visible or not. It's checked after the priority, and before the id.

@@ -70,6 +70,7 @@ A call that changes the target or its state returns a `Change`, with `from`, `to
 - **Keep a hidden thing in the list,** with `is_visible: false`. One that's off the screen counts as hidden too. One that's left out is lost at once.
 - **A thing that's marked as not visible can have any position,** even an infinite or NaN one. If it's the target or was last displayed, it stays at its last wholly finite position, for the marker, flicks and cycling. Its distance and the grace count as usual.
 - **Only what's in view and in range is selectable.** A target that's hidden, or a little out of range, is only held.
+- **A frame that hides a rival of the suggestion only pauses its lead,** whatever its score, so long as it's in range and its grace hasn't run out. So something behind railings can still be suggested.
 
 ## Kinds and ranges
 A candidate may give a `kind`, which is any Int and is 0 by default, and its own `range`:
@@ -113,11 +114,11 @@ A candidate's score is its `priority`, less a cost for being away from the aim a
 |-|-|-|
 | `range` | required | How near a candidate has to be, in your units, unless it gives its own range. |
 | `range_slack` | 0.25 | How far past the range a target is kept, as a fraction of it. |
-| `grace` | 750ms | A target is lost once it has been hidden for this long. |
+| `grace` | 750ms | A target is lost, and a rival's lead ends, once it has been hidden for this long. |
 | `aim_weight` | 1 | The cost of being half of the screen's diagonal from the aim. |
 | `distance_weight` | 0.5 | The cost of being at the edge of the range. |
 | `switch_margin` | 0.1 | To take the suggestion, a rival has to lead by more than this… |
-| `switch_delay` | 150ms | …on every frame for this long. |
+| `switch_delay` | 150ms | …for this long, on every frame that shows it. |
 | `flick_degrees` | 60 | How far to either side of a flick a candidate may lie. |
 | `passes_lock` | false | Whether a lock passes on when its target is removed or changes kind. |
 | `take_back_time` | 600ms | A flick can be taken back until this much time has passed. 0 turns that off. |
@@ -144,7 +145,9 @@ Being hidden, leading, and a stick's push, rest or time across are each timed fr
 **The suggestion**
 - Scores follow the formula under Settings. When there's no target to keep and no lock to pass on, the best scoring selectable candidate is suggested. There's no suggestion then only if nothing is selectable.
 - A suggestion stays until it's gone or outscored, or the player acts.
-- A rival takes it only by leading by more than `switch_margin` on every frame for the whole `switch_delay`, all of it since the suggestion was made. Once a rival has led for that long, the suggestion does move. Anything selectable counts as leading a suggestion that has no finite position.
+- A rival *leads* in a frame where it's selectable and scores more than `switch_margin` above the suggestion. Anything selectable leads a suggestion that has no finite position.
+- A rival takes the suggestion only in a frame where it leads, once it has led for the whole `switch_delay`, all of it since the suggestion was made. Once a rival has led for that long, the suggestion does move.
+- A frame that hides a rival, but has it in range, pauses its lead, and that frame's time doesn't count. The lead ends once it has been hidden for the whole grace. Any other frame in which it doesn't lead ends it at once.
 
 **Flicks**
 - A flick starts from the lock. With no lock, it starts from what was last displayed, or from where that was drawn if it has been lost. If the last display gave no marker, or there hasn't been one, it starts from the aim.

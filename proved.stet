@@ -142,7 +142,11 @@ pub fn the_suggestion_is_steady(settings: Settings, rival: Int, calls: [Call]) -
   spec var now = 0, suggested_since = 0, led_for: Int? = none, hidden_since: Int? = none
   for call in calls {
     invariant is_steady and identical(targeter.settings, settings)
-    invariant targeter.lead_of(rival)?.micros() == led_for
+    invariant targeter.lead_of(rival)?.time.micros() == led_for
+    invariant if targeter.lead_of(rival) is some(lead) {
+      is_time_since(lead.hidden_for, hidden_since, now)
+    }
+
     invariant 0 <= (led_for else 0) <= now - suggested_since
 
     spec before = targeter.suggested_id()

@@ -5,7 +5,14 @@ import ./settings { Settings }
 // How long each candidate that's clearly better than the suggestion has been so. Each is timed
 // separately, so two that take turns to be best can't keep a poor suggestion in place, and one
 // that's best for a moment can't win on another's time.
-pub type Rivals<Id: Key + Copy + Owned> { leads: Map<Id, Duration> }
+pub type Rivals<Id: Key + Copy + Owned> { leads: Map<Id, Lead> }
+
+pub data Lead {
+  // The total time of the frames that have shown it leading, apart from the first.
+  time: Duration,
+  // The time since the first frame that it was hidden in, or none if it's in view.
+  hidden_for: Duration? = none,
+}
 
 pub fn Rivals.new() -> Rivals<Id> { Rivals { leads: Map() } }
 
@@ -26,10 +33,16 @@ internal fn Rivals.advance(
 
   claim if settings.is_valid() { result?.id != suggestion }
 
-  // Each lead is timed afresh after a break, and the first to last for the delay wins.
+  // Each lead is paused while it's hidden, and timed afresh after any other break. The first to
+  // last for the delay wins.
   claim every id: Id {
-    @lead_of(id)
-      == lengthen((old self).lead_of(id), scene.puts_ahead(id, suggestion, settings), elapsed)
+    @lead_of(id) == lead_after(
+      (old self).lead_of(id),
+      scene.puts_ahead(id, suggestion, settings),
+      scene.hides_in_range(id),
+      elapsed,
+      settings,
+    )
   }
 
   claim if result is some(winner) { is_long_enough(@lead_of(winner.id), settings) }
@@ -47,39 +60,57 @@ internal fn Rivals.advance(
     none
   }
 
-  var leads = Map<Id, Duration>()
+  var leads = Map<Id, Lead>()
   for id, sighting in scene.sightings {
-    invariant every leader, _ in leads { scene.puts_ahead(leader, suggestion, settings) }
     invariant every other: Id {
-      leads.get(other) == lengthen(
+      leads.get(other) == lead_after(
         @lead_of(other),
         scene.puts_ahead(other, suggestion, settings) and not _rest.has(other),
+        scene.hides_in_range(other) and not _rest.has(other),
         elapsed,
+        settings,
       )
     }
 
-    is_beaten = score_to_beat is some(score) and not (sighting.score > score)
-    if sighting.is_selectable() and not is_beaten {
-      leads[id] = if @leads.get(id) is some(lead) { lead + elapsed } else { 0s }
+    if not sighting.is_in_range { continue }
+    if sighting.is_in_view {
+      if score_to_beat is some(score) and not (sighting.score > score) { continue }
+      leads[id] = Lead { time: if @leads.get(id) is some(lead) { lead.time + elapsed } else { 0s } }
+    } else if @leads.get(id) is some(lead) {
+      hidden_for = if lead.hidden_for is some(time) { time + elapsed } else { 0s }
+      if hidden_for < settings.grace { leads[id] = Lead { ..lead, hidden_for } }
     }
   }
 
   @leads = leads
   scene.cheapest(none, (id, sighting) => {
     lead = try @leads.get(id)
-    if lead >= settings.switch_delay { some(-sighting.score) } else { none }
+    if lead.time >= settings.switch_delay { some(-sighting.score) } else { none }
   })
 }
 
 // The rest is for claims.
 
-pub spec fn Rivals.lead_of(self, id: Id) -> Duration? { @leads.get(id) }
+pub spec fn Rivals.lead_of(self, id: Id) -> Lead? { @leads.get(id) }
 
-// What a lead becomes after one more frame.
-pub spec fn lengthen(lead: Duration?, is_ahead: Bool, elapsed: Duration) -> Duration? {
-  if is_ahead { lead.map(so_far => so_far + elapsed) else 0s } else { none }
+// What a lead becomes after one more frame, which may show it ahead, or else hide it in range.
+pub spec fn lead_after(
+  lead: Lead?,
+  is_ahead: Bool,
+  is_hidden: Bool,
+  elapsed: Duration,
+  settings: Settings,
+) -> Lead? {
+  if is_ahead {
+    return Lead { time: lead.map(so_far => so_far.time + elapsed) else 0s }
+  }
+
+  paused = try lead
+  hidden_for = paused.hidden_for.map(so_far => so_far + elapsed) else 0s
+  if is_hidden and hidden_for < settings.grace { Lead { ..paused, hidden_for } } else { none }
 }
 
-pub spec fn is_long_enough(lead: Duration?, settings: Settings) -> Bool {
-  lead is some(time) and time >= settings.switch_delay
+// Whether a lead has lasted for the delay, and isn't paused.
+pub spec fn is_long_enough(lead: Lead?, settings: Settings) -> Bool {
+  lead is some(held) and held.hidden_for is none and held.time >= settings.switch_delay
 }

@@ -100,6 +100,7 @@ pub fn Scene.of_frame(frame: Frame<Id>, settings: Settings) -> Scene<Id> fails B
       result.can_select(id) == frame.offers(id, settings)
         and (result.sightings.get(id)?.is_in_view == true) == frame.shows(id)
         and (result.sightings.get(id)?.is_in_slack == true) == frame.has_nearby(id, settings)
+        and result.hides_in_range(id) == frame.hides_in_range(id, settings)
     }
   }
 
@@ -392,6 +393,10 @@ pub spec fn Frame.puts_ahead(self, rival: Id, holder: Id, settings: Settings) ->
 // Whether this is one of the scene's selectable candidates, with its own sighting.
 pub spec fn Scene.offers(self, choice: Choice<Id>, only_kind: Int?) -> Bool {
   @can_select(choice.id, only_kind) and identical(@sightings[choice.id], choice.sighting)
+}
+
+pub spec fn Scene.hides_in_range(self, id: Id) -> Bool {
+  @sightings.get(id) is some(sighting) and sighting.is_in_range and not sighting.is_in_view
 }
 
 pub spec fn Scene.favors(self, id: Id, only_kind: Int?) -> Bool {

@@ -6,7 +6,7 @@ pub data Settings {
   range: F64,
   // How far past the range a target is kept, as a fraction of the range.
   range_slack: F64 = 0.25,
-  // A target is lost once it has been hidden for this long.
+  // A target is lost, and a rival's lead ends, once it has been hidden for this long.
   grace: Duration = 750ms,
   // What it costs a candidate's score to be half of the screen's diagonal away from the aim.
   aim_weight: F64 = 1.0,
@@ -14,7 +14,7 @@ pub data Settings {
   distance_weight: F64 = 0.5,
   // To take the suggestion, a rival has to lead it by more than this much score…
   switch_margin: F64 = 0.1,
-  // …on every frame for this long.
+  // …for this long, on every frame that shows it.
   switch_delay: Duration = 150ms,
   // How far to either side of a flick's direction a candidate may lie.
   flick_degrees: F64 = 60.0,

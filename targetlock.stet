@@ -5,7 +5,7 @@ pub module
 must only panic explicitly
 
 import ./flicks { WayBack }
-import ./rivals { Rivals, is_long_enough, lengthen }
+import ./rivals { Lead, Rivals, is_long_enough, lead_after }
 import ./round { Round }
 import ./scene { Choice, Scene }
 import ./settings as tuning
@@ -388,7 +388,9 @@ pub fn Targeter.update(edit self, frame: Frame<Id>) -> Change<Id>? fails BadFram
   claim if succeeds {
     every id: Id {
       is_ahead = (old self).suggested_id() is some(held) and frame.puts_ahead(id, held, @settings)
-      @judged_rival(id, lengthen((old self).lead_of(id), is_ahead, frame.elapsed), result?.reason)
+      is_hidden = frame.hides_in_range(id, @settings)
+      lead = lead_after((old self).lead_of(id), is_ahead, is_hidden, frame.elapsed, @settings)
+      @judged_rival(id, lead, result?.reason)
     }
   }
 
@@ -503,7 +505,9 @@ fn Targeter.advance(edit self, elapsed: Duration) -> Reason {
 
   claim every id: Id {
     is_ahead = (old self).suggested_id() is some(held) and @latest.puts_ahead(id, held, @settings)
-    @judged_rival(id, lengthen((old self).lead_of(id), is_ahead, elapsed), result)
+    is_hidden = @latest.hides_in_range(id)
+    lead = lead_after((old self).lead_of(id), is_ahead, is_hidden, elapsed, @settings)
+    @judged_rival(id, lead, result)
   }
 
   current = @current else {
@@ -701,7 +705,7 @@ internal spec fn Targeter.displayed_hidden_for(self) -> Duration? { @displayed?.
 internal spec fn Targeter.displayed_kind(self) -> Int? { @displayed?.kind }
 
 // The package's own count of how long a candidate has led the suggestion by the margin.
-internal spec fn Targeter.lead_of(self, id: Id) -> Duration? { @rivals.lead_of(id) }
+internal spec fn Targeter.lead_of(self, id: Id) -> Lead? { @rivals.lead_of(id) }
 
 // Whether cycling owes `waiting` a turn before it gives `served` another.
 pub spec fn Targeter.owes_turn(self, waiting: Id, served: Id) -> Bool {
@@ -724,7 +728,7 @@ spec fn Targeter.suggests_the_best(self) -> Bool {
 
 // Whether an update let a candidate with this lead win only if the lead has lasted, and kept the
 // suggestion only if it hasn't. A new suggestion starts every lead afresh.
-spec fn Targeter.judged_rival(self, id: Id, lead: Duration?, reason: Reason?) -> Bool {
+spec fn Targeter.judged_rival(self, id: Id, lead: Lead?, reason: Reason?) -> Bool {
   is_due = is_long_enough(lead, @settings)
   match reason {
     some(:lost(_)) => @lead_of(id) is none

@@ -21,7 +21,8 @@ test "a rival that leads by no more than the margin never takes it" {
 
 test "a lead that's interrupted starts again" {
   var targeter = looking_at([door])
-  interruption = each(hidden(guard), at("guard", 590.0), at("bystander", 799.0))
+  interruption =
+    each(hidden(at("guard", 400.0, distance: 11.0)), at("guard", 590.0), at("bystander", 799.0))
   for _ in 0..10 {
     expect targeter.update(frame([door, guard], 100ms)) is none
     expect targeter.update(frame([door, guard], 100ms)) is none
