@@ -55,6 +55,23 @@ test "flick_tilt says how far a flick has to go" {
   expect flicks_in([flick_tilt - 0.01, flick_tilt], settings: StickSettings { flick_tilt }) == [1]
 }
 
+test "a push to the rim reaches a flick_tilt of 1 in any direction" {
+  angle = F64(each(0..360)).to_radians()
+  tilts = [(0.0, 0.0), (angle.cos(), angle.sin())]
+  expect flicks_at(tilts, StickSettings { flick_tilt: 1.0 }) == [2]
+}
+
+test "a tilt may be short of flick_tilt by less than a millionth" {
+  settings = StickSettings { flick_tilt: 1.0 }
+  expect flicks_at(along_x([0.0, 0.9999995]), settings) == [2]
+  expect flicks_at(along_x([0.0, 0.999998]), settings).is_empty()
+}
+
+test "a tilt that's at rest never reaches flick_tilt, however near that is" {
+  settings = StickSettings { rest_tilt: 0.5, flick_tilt: 0.5000001 }
+  expect flicks_at(along_x([0.0, 0.5, 1.0, -0.5, -0.5, -0.5, -0.5]), settings) == [3]
+}
+
 test "flick_time says how quick a flick has to be" {
   settings = StickSettings { flick_time: each(0s, 40ms, 2s) }
   expect flicks_in([0.5, 1.0], settings.flick_time, settings) == [1]
