@@ -434,7 +434,8 @@ fn streak(so_far: Duration?, is_true: Bool, elapsed: Duration) -> Duration? {
 
 // With any settings and readings, a stick flicks exactly when it reaches flick_tilt while it's
 // armed, or has been held across from its last flick for settle_time without being armed since. A
-// flick or a slow push disarms it, and only resting for settle_time arms it again.
+// flick or a slow push disarms it, and only resting for settle_time arms it again. A tilt that
+// isn't at rest reaches flick_tilt if it's short by less than a millionth.
 pub fn stick_obeys_its_settings(settings: StickSettings, readings: [(Point, Duration)]) -> Bool {
   claim result
 
@@ -453,7 +454,7 @@ pub fn stick_obeys_its_settings(settings: StickSettings, readings: [(Point, Dura
     if pushed_for is some(time) and time > settings.flick_time { is_armed = false }
     if is_armed { last_flick = none }
 
-    is_reached = tilt.length() >= settings.flick_tilt
+    is_reached = not is_at_rest and settings.flick_tilt - tilt.length() < 0.000001
     is_across = is_reached and last_flick is some(first) and reverses(first, tilt)
     across_for = streak(across_for, is_across, elapsed)
     is_held_across = across_for is some(time) and time >= settings.settle_time

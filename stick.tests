@@ -148,7 +148,9 @@ fn tilt_toward(degrees: Int, amount: F64 = 1.0) -> Point {
 
 data Sample { index: Int, time: Duration, amount: F64, degrees: Int }
 
-fn Sample.reaches(self, settings: StickSettings) -> Bool { @amount >= settings.flick_tilt }
+fn Sample.reaches(self, settings: StickSettings) -> Bool {
+  @amount > max(settings.flick_tilt - 1e-6, settings.rest_tilt)
+}
 
 fn Sample.is_across(self, flick: Sample, settings: StickSettings) -> Bool {
   turn = (@degrees - flick.degrees).floor_mod(360)
@@ -225,6 +227,15 @@ test "a stick agrees with the model, at any settings" (seed: u64) {
   }
 
   expect found == modeled_flicks(samples, settings)
+}
+
+test "a push or a swing to any flick_tilt flicks, even if a driver has rounded it" (seed: u64) {
+  var rng = random.new(seed)
+  flick_tilt = min(0.31 + rng.float(), 1.0)
+  degrees = rng.below(360)
+  (there, back) = (tilt_toward(degrees, flick_tilt), tilt_toward(degrees + 180, flick_tilt))
+  tilts = [there, back, back, back].map(tilt => (F64(F32(tilt.x)), F64(F32(tilt.y))))
+  expect flicks_at(tilts, StickSettings { flick_tilt }) == [1, 4]
 }
 
 test "a stick that springs past the middle for less than the settle time never flicks back" (
