@@ -62,7 +62,7 @@ demo/main.stet plays a longer scene, with a moving crowd and a pillar. To see it
 | `cycle()` | Locks the suggestion, with the exceptions below, and after that each other candidate of the lock's kind in turn, from left to right. Later rounds keep the same order. |
 | `switch_kind()` | Locks the best candidate of the next higher kind that has anything selectable, wrapping round to the lowest. It starts from the lock's kind, or else from the kind of what `press` returns. With neither, it goes to the lowest. If there's no other kind to go to, nothing changes. |
 | `target()` | Returns the current `Target`: its `id`, `kind`, `is_locked` and `is_obstructed`. |
-| `Stick.read(tilt, elapsed)` | Turns analog readings into flicks. It ignores slow pushes, wobble and a stick that springs briefly past the middle. Swinging it back is a flick, as described below. `StickSettings` tunes it. |
+| `Stick.read(tilt, elapsed)` | Turns analog readings into flicks. It ignores slow pushes, wobble and a stick that springs briefly past the middle. Swinging it back is a flick, as described below. `StickSettings` tunes it. A tilt that's short of `flick_tilt` by less than a millionth counts as reaching it, unless it's at rest. |
 
 A call that changes the target or its state returns a `Change`, with `from`, `to` and a `reason`: `found`, `outscored`, `obstructed`, `revealed`, `lost(removed)`, `lost(out_of_range)`, `lost(hidden_too_long)`, `lost(changed_kind)`, `locked`, `released`, `flicked`, `cycled` or `switched_kind`.
 
@@ -181,6 +181,7 @@ Being hidden, leading, and a stick's push, rest or time across are each timed fr
 - Which rival wins if several have led for long enough, and who wins a tie.
 - That a flick straight back always returns in a standing crowd of one kind. The proofs don't show that a reversed direction counts as opposite, and as not against the flick, once it's rounded.
 - That a stick which springs past the middle again and again, each time for less than `settle_time`, never flicks back. The proofs don't show that a tilt within 30 degrees of opposite is past the middle.
+- That the millionth is enough for a push to the rim to flick in any direction.
 - The marker's opacity.
 - That a game which imports the package can be released. test/release.sh releases the example above, the demo, and games that use every call, with several types of id.
 - Which setting a refusal names, and which fault it names if a frame has several.

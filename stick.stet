@@ -3,6 +3,10 @@ import ./flicks { reverses }
 import ./scene { Point }
 import ./settings { BadSetting, check_setting, check_time }
 
+// A tilt that's short of flick_tilt by less than this has reached it. A stick at the rim often has
+// a length that rounds to just under 1.
+const tilt_tolerance = 1e-6
+
 // A tilt is 0 in the middle and 1 at the rim.
 pub data StickSettings {
   // The stick is at rest when it's tilted no more than this.
@@ -65,10 +69,11 @@ pub fn Stick.read(edit self, tilt: Point, elapsed: Duration) -> Point? fails Bad
   if elapsed < 0s { fail :negative_elapsed }
 
   amount = tilt.length()
-  @phase = if amount <= @settings.rest_tilt { @after_rest(elapsed) } else { @after_push(elapsed) }
+  is_at_rest = amount <= @settings.rest_tilt
+  @phase = if is_at_rest { @after_rest(elapsed) } else { @after_push(elapsed) }
   if @phase is :ready { @last_flick = none }
 
-  is_far_enough = amount >= @settings.flick_tilt
+  is_far_enough = not is_at_rest and @settings.flick_tilt - amount < tilt_tolerance
   is_across = is_far_enough and @last_flick is some(first) and reverses(first, tilt)
   @across_for = if is_across { @across_for.map(time => time + elapsed) else 0s } else { none }
 
