@@ -1,10 +1,7 @@
 # Notes
 
 ## Open questions
-Should taking back a flick override rules 6 and 9? The ticket "Let me take back a flick" doesn't name them, so they win, and the flick is an ordinary one in these three cases:
-- The earlier target is hidden or off the screen (rule 6).
-- It now lies behind the marker, against the new flick's direction (rule 6). Exactly to the side, or on the same spot, isn't against it, so that does go back.
-- It isn't of the lock's kind (rule 9). So a flick from a suggested door to an enemy can't be taken back, and nor can one between enemies of two kinds, even if they stand in the open.
+None.
 
 ## Rules that must always hold
 1. My press acts on what I was last shown, or on nothing if that's gone. It never acts on something else, or on something whose kind has changed since I was shown it.
@@ -38,10 +35,13 @@ Should taking back a flick override rules 6 and 9? The ticket "Let me take back 
 - A flick starts from the lock unless that's newly passed, or else from what was last displayed. It goes by the latest frame's positions, and ignores scores.
 - With no lock or a newly passed one, if what was last displayed has been lost, a flick starts where that marker was drawn. That holds until the next display, even if the id comes back. With no lock, cycling starts at the best instead.
 - A flick starts from the aim only if there's no lock or a newly passed one, and nothing has been displayed yet or the last display gave no marker.
+- Rules 6 and 9 outrank taking back. So the flick is an ordinary one if the earlier target is hidden or off the screen, lies behind the marker, or isn't of the lock's kind, even if both stand in the open.
+- An earlier target on the same spot as the marker is gone back to. For one that's exactly to the side, rounding decides.
 - Only the latest frame says whether the earlier target can be gone back to. It may have been away, hidden or of another kind in between.
 - A flick from a newly passed lock starts from what was displayed, so taking it back goes there, and not to what the lock was passed to.
 - To a flick, a pixel to the side costs as much as two along its direction.
 - A nudge of the stick, which is back at rest before it's a flick or a slow push, needs no time to settle.
+- A slow push gives nothing to swing back from.
 - Cycling sweeps down each column before it moves right, and what's above its start comes last.
 - In cycling, a newcomer gets its turn before anything gets a second. One that's hidden is passed over, and keeps its place in the queue until it's back.
 - A flick, a new lock, a switch of kinds or a release starts a new round of cycling. A loss doesn't, even if the lock is passed on, so killing one of five leaves the other four to visit.

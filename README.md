@@ -49,6 +49,8 @@ It prints:
     use the guard
     marker on the guard
 
+Your game can be released with any of the calls, and any type of id. The package promises `must only panic explicitly`, and has no `panic` call. That's less than `must not panic`, which a game can't ask of it, since it counts cycling's turns in an Int.
+
 demo/main.stet plays a longer scene, with a moving crowd and a pillar. To see it, run `stet build demo/main.stet -o tmp/demo && tmp/demo`.
 
 ## Calls
