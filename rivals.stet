@@ -53,11 +53,9 @@ internal fn Rivals.advance(
   }
 
   // With no finite position, the suggestion has no score to defend, and any rival leads it.
-  score_to_beat = if scene.sightings.get(suggestion) is some(holder)
-      and holder.position.is_finite() {
-    some(holder.score + settings.switch_margin)
-  } else {
-    none
+  score_to_beat = match scene.sightings.get(suggestion) {
+    some(holder) if holder.position.is_finite() => some(holder.score + settings.switch_margin)
+    else => none
   }
 
   var leads = Map<Id, Lead>()

@@ -452,7 +452,12 @@ pub fn Targeter.update(edit self, frame: Frame<Id>) -> Change<Id>? fails BadFram
       == held.survives(frame, @settings)
   }
 
-  // The scene has an heir for the lock just if the frame does.
+  // The scene has the lock pass on, and has an heir for it, just if the frame does.
+  prove if @current is some(held) {
+    (held.follow(@latest, frame.elapsed, @settings.grace) is :lost(:removed | :changed_kind))
+      != frame.has_as(held.id, held.kind)
+  }
+
   prove if @current is some(held) {
     frame.offers_kind(held.kind, @settings)
       == any _, sighting in @latest.sightings { sighting.is_selectable(held.kind) }
