@@ -41,6 +41,7 @@ None.
 - A flick from a newly passed lock starts from what was displayed, so taking it back goes there, and not to what the lock was passed to.
 - To a flick, a pixel to the side costs as much as two along its direction.
 - A nudge of the stick, which is back at rest before it's a flick or a slow push, needs no time to settle.
+- Once the stick has rested for the settle time, going past the middle is a new push and not a spring, however brief it is.
 - A slow push gives nothing to swing back from.
 - Cycling sweeps down each column before it moves right, and what's above its start comes last.
 - In cycling, a newcomer gets its turn before anything gets a second. One that's hidden is passed over, and keeps its place in the queue until it's back.
