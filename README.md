@@ -188,4 +188,4 @@ Being hidden, leading, and a stick's push, rest or time across are each timed fr
 - That a game which imports the package can be released. test/release.sh releases the example above, the demo, and games that use every call, with several types of id.
 - Which setting a refusal names, and which fault it names if a frame has several.
 
-tests/ has examples of each rule, and random games in a moving crowd, at random settings, screens, aims, kinds and ranges. A separate referee works out what each call should return. stick.tests compares `Stick` with a model, on random readings and settings.
+test/ has examples of each rule, and random games in a moving crowd, at random settings, screens, aims, kinds and ranges. A separate referee works out what each call should return. stick.tests compares `Stick` with a model, on random readings and settings.
