@@ -7,21 +7,29 @@ import ./targetlock { Target, Targeter }
 
 pub const usual = Settings { range: 10.0 }
 
+pub const left = vec2(-1.0, 0.0)
+pub const right = vec2(1.0, 0.0)
+
+// Kinds. A candidate that isn't given one is an enemy, of kind 0.
+pub const loot = 1
+pub const doorway = 5
+
 pub fn at(
   id: Str,
   x: F64,
   y: F64 = 300.0,
-  distance: F64 = 5.0,
+  distance: F64 = 3.0,
   priority: F64 = 0.0,
+  kind: Int = 0,
 ) -> Candidate<Text> {
-  Candidate { id, position: vec2(x, y), distance, priority }
+  Candidate { id, position: vec2(x, y), distance, priority, kind }
 }
 
 pub fn hidden(candidate: Candidate<Text>) -> Candidate<Text> {
   Candidate { ..candidate, is_visible: false }
 }
 
-pub fn frame(candidates: [Candidate<Text>], elapsed: Duration = 10ms) -> Frame<Text> {
+pub fn frame(candidates: [Candidate<Text>], elapsed: Duration = 16ms) -> Frame<Text> {
   Frame { elapsed, screen: vec2(800.0, 600.0), candidates }
 }
 
@@ -30,6 +38,13 @@ pub fn looking_at(candidates: [Candidate<Text>], settings: Settings = usual) -> 
   var targeter = Targeter<Text>.new(settings)
   _ = targeter.update(frame(candidates))
   _ = targeter.display()
+  targeter
+}
+
+// Returns a targeter that has also locked what it displayed.
+pub fn locked_in(candidates: [Candidate<Text>], settings: Settings = usual) -> Targeter<Text> {
+  var targeter = looking_at(candidates, settings)
+  _ = targeter.lock()
   targeter
 }
 

@@ -1,6 +1,6 @@
 import targetlock { Change, Targeter }
 import vectors { vec2 }
-import ../helpers { at, cycled, frame, hidden, locked, looking_at, suggested, usual }
+import ../helpers { at, cycled, frame, hidden, locked, locked_in, looking_at, suggested, usual }
 
 const a = at("a", 100.0)
 const b = at("b", 400.0)
@@ -26,8 +26,7 @@ test "a column is swept downward, and what's above the start comes last" {
 }
 
 test "cycling from a lock moves on from it" {
-  var targeter = looking_at([a, b, c])
-  _ = targeter.lock()
+  var targeter = locked_in([a, b, c])
   expect cycled(edit targeter, 3) == "cab"
 }
 

@@ -1,9 +1,9 @@
 import targetlock { Change, Settings, Targeter }
 import vectors { vec2 }
-import ../helpers { at, frame, hidden, locked, looking_at, suggested, usual }
+import ../helpers {
+  at, frame, hidden, left, locked, locked_in, looking_at, right, suggested, usual,
+}
 
-const left = vec2(-1.0, 0.0)
-const right = vec2(1.0, 0.0)
 const middle = at("middle", 400.0)
 
 // Returns what a flick from the middle of the screen locks.
@@ -104,8 +104,7 @@ const enemy = at("a", 700.0, priority: 1.0)
 const bystanders: List<targetlock.Candidate<Text>> = [at("b", 500.0), at("c", 780.0)]
 
 test "after a lock is lost, a flick starts where its marker was drawn" {
-  var targeter = looking_at([enemy].list() + bystanders)
-  _ = targeter.lock()
+  var targeter = locked_in([enemy].list() + bystanders)
   expect targeter.update(frame(bystanders))
     == Change { from: locked("a"), to: suggested("b"), reason: :lost(:removed) }
   expect targeter.press() is none
@@ -115,8 +114,7 @@ test "after a lock is lost, a flick starts where its marker was drawn" {
 }
 
 test "after a loss, a flick doesn't fall back on what's behind the marker" {
-  var targeter = looking_at([enemy, at("b", 500.0)])
-  _ = targeter.lock()
+  var targeter = locked_in([enemy, at("b", 500.0)])
   _ = targeter.update(frame([at("b", 500.0)]))
   expect targeter.flick(right) is none
   expect targeter.target() == suggested("b")

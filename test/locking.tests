@@ -1,5 +1,5 @@
 import targetlock { Change }
-import ../helpers { at, frame, hidden, locked, looking_at, suggested }
+import ../helpers { at, frame, hidden, locked, locked_in, looking_at, suggested }
 
 const guard = at("guard", 600.0)
 const boss = at("boss", 400.0, priority: 1000.0)
@@ -20,8 +20,7 @@ test "there's nothing to lock in an empty scene" {
 }
 
 test "a higher score never breaks a lock, even while its target is hidden" {
-  var targeter = looking_at([guard])
-  _ = targeter.lock()
+  var targeter = locked_in([guard])
   for _ in 0..100 { expect targeter.update(frame([guard, boss], 1h)) is none }
   for _ in 0..7 { _ = targeter.update(frame([hidden(guard), boss], 100ms)) }
   expect targeter.update(frame([guard, boss]))
@@ -29,8 +28,7 @@ test "a higher score never breaks a lock, even while its target is hidden" {
 }
 
 test "a lost lock doesn't pass to the next suggestion" {
-  var targeter = looking_at([guard])
-  _ = targeter.lock()
+  var targeter = locked_in([guard])
   expect targeter.update(frame([boss]))
     == Change { from: locked("guard"), to: suggested("boss"), reason: :lost(:removed) }
 

@@ -2,15 +2,15 @@
 import targetlock { Candidate, Change, Settings, Targeter }
 import ../helpers { at, frame, hidden, looking_at, suggested, usual }
 
-const s = at("s", 700.0, distance: 3.0)
-const r = at("r", 400.0, distance: 3.0, priority: 5.0)
+const s = at("s", 700.0)
+const r = at("r", 400.0, priority: 5.0)
 
 // Hides r in every ninth frame for ten seconds, and returns the frame that first changes anything.
 fn behind_railings(settings: Settings) -> (Int, Change<Text>)? {
   var targeter = looking_at([s], settings)
   for count in 1..=625 {
     crowd = [s, if count % 9 == 0 { hidden(r) } else { r }]
-    if targeter.update(frame(crowd, 16ms)) is some(change) { return (count, change) }
+    if targeter.update(frame(crowd)) is some(change) { return (count, change) }
   }
 
   none

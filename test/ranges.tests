@@ -1,7 +1,7 @@
 // Candidates that give their own range.
 import targetlock { Candidate, Change, Targeter }
 import vectors { vec2 }
-import ../helpers { at, frame, hidden, locked, looking_at, suggested, usual }
+import ../helpers { at, frame, hidden, locked, locked_in, looking_at, suggested, usual }
 
 const nan = 0.0 / 0.0
 
@@ -13,18 +13,18 @@ fn door(distance: F64) -> Candidate<Text> { within(2.0, at("door", 400.0, distan
 
 test "a candidate is found within its own range, and kept within that range's slack" {
   var targeter = Targeter<Text>.new(usual)
-  expect targeter.update(frame([door(2.1)], 16ms)) is none
-  expect targeter.update(frame([door(2.0)], 16ms))
+  expect targeter.update(frame([door(2.1)])) is none
+  expect targeter.update(frame([door(2.0)]))
     == Change { from: none, to: suggested("door"), reason: :found }
-  expect targeter.update(frame([door(2.5)], 16ms)) is none
-  expect targeter.update(frame([door(2.6)], 16ms))
+  expect targeter.update(frame([door(2.5)])) is none
+  expect targeter.update(frame([door(2.6)]))
     == Change { from: suggested("door"), to: none, reason: :lost(:out_of_range) }
 }
 
 test "an own range can be longer than the settings' range" {
   range = each(30.0, F64.max_value())
   var targeter = Targeter<Text>.new(usual)
-  expect targeter.update(frame([within(range, at("tower", 400.0, distance: range))], 16ms))
+  expect targeter.update(frame([within(range, at("tower", 400.0, distance: range))]))
     == Change { from: none, to: suggested("tower"), reason: :found }
 }
 
@@ -34,8 +34,7 @@ test "scores use the settings' range" {
 
 test "flicks and cycling pass over what's outside its own range" {
   tower = within(30.0, at("tower", 600.0, distance: 30.0))
-  var targeter = looking_at([at("enemy", 300.0), door(2.1), tower])
-  _ = targeter.lock()
+  var targeter = locked_in([at("enemy", 300.0), door(2.1), tower])
   change = if each(true, false) { targeter.flick(vec2(1.0, 0.0)) } else { targeter.cycle() }
   expect change?.to == locked("tower")
 }
@@ -53,14 +52,14 @@ test "a round goes on just while something is inside its own range and slack" {
 }
 
 test "a bad own range is refused after the priority and before the id, and changes nothing" {
-  bad = within(each(0.0, -1.0, F64.infinity(), nan), at(each("z", "a"), 700.0, distance: 3.0))
+  bad = within(each(0.0, -1.0, F64.infinity(), nan), at(each("z", "a"), 700.0))
   culprit = each(bad, hidden(bad))
-  good = [at("a", 500.0, distance: 3.0), at("b", 600.0, distance: 3.0)].list()
+  good = [at("a", 500.0), at("b", 600.0)].list()
 
   var targeter = looking_at([door(2.0)])
-  expect targeter.update(frame(good + [culprit], 16ms)) fails :bad_range(2)
+  expect targeter.update(frame(good + [culprit])) fails :bad_range(2)
   expect targeter.update(
-    frame(good + [Candidate { ..culprit, priority: nan }], 16ms)
+    frame(good + [Candidate { ..culprit, priority: nan }])
   ) fails :bad_priority(2)
   expect targeter.target() == suggested("door") and targeter.press() == "door"
 }

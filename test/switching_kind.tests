@@ -1,6 +1,9 @@
 import targetlock { Change, Targeter }
-import ../helpers { cycled, frame, hidden, locked, looking_at, suggested, usual }
-import ./room { a, b, c, door, doorway, left, locked_in, loot, p, q, right, room, show, thing }
+import ../helpers {
+  at, cycled, doorway, frame, hidden, left, locked, locked_in, looking_at, loot, right, suggested,
+  usual,
+}
+import ./room { a, b, c, door, p, q, room }
 
 test "switching goes up through the kinds, and wraps around" {
   var targeter = locked_in(room)
@@ -46,8 +49,8 @@ test "with no starting kind, switching goes to the lowest" {
   expect targeter.switch_kind() is none
 
   // Something that was displayed and then lost gives no starting kind.
-  if each(false, true) { targeter = looking_at([thing("gone", 400.0, loot)]) }
-  _ = show(edit targeter, room)
+  if each(false, true) { targeter = looking_at([at("gone", 400.0, kind: loot)]) }
+  _ = targeter.update(frame(room))
   expect targeter.switch_kind()
     == Change { from: suggested("a"), to: locked("a"), reason: :switched_kind }
 }
@@ -60,7 +63,7 @@ test "switching starts a new round" {
 }
 
 test "a switch's tie goes to the earlier candidate" {
-  twin = thing("twin", 350.0, loot)
+  twin = at("twin", 350.0, kind: loot)
   (crowd, winner) = each(([a, p, twin], "p"), ([a, twin, p], "twin"))
   var targeter = locked_in(crowd)
   expect targeter.switch_kind()?.to?.id == winner
@@ -69,7 +72,11 @@ test "a switch's tie goes to the earlier candidate" {
 test "a kind can be any Int" {
   lowest = Int.min_value()
   highest = Int.max_value()
-  var targeter =
-    locked_in([a, thing("x", 100.0, highest), thing("y", 200.0, -1), thing("z", 300.0, lowest)])
+  var targeter = locked_in([
+    a,
+    at("x", 100.0, kind: highest),
+    at("y", 200.0, kind: -1),
+    at("z", 300.0, kind: lowest),
+  ])
   for kind in [highest, lowest, -1, 0] { expect targeter.switch_kind()?.to?.kind == kind }
 }

@@ -1,13 +1,14 @@
 import random
 import targetlock { Candidate, Change, Settings, Stick, Targeter }
 import vectors { vec2 }
-import ../helpers { at, cycled, frame, hidden, locked, looking_at, suggested, usual }
-import ./room { left, locked_in, loot, right, show }
+import ../helpers {
+  at, cycled, frame, hidden, left, locked, locked_in, looking_at, loot, right, suggested, usual,
+}
 
 // A flick right from a goes to b, but an ordinary flick left from b goes to c.
-const a = at("a", 400.0, 300.0, distance: 3.0)
-const b = at("b", 600.0, 400.0, distance: 3.0)
-const c = at("c", 450.0, 400.0, distance: 3.0)
+const a = at("a", 400.0, 300.0)
+const b = at("b", 600.0, 400.0)
+const c = at("c", 450.0, 400.0)
 const yard = [a, b, c]
 
 // Returns a targeter that has locked a, and has then flicked right to b.
@@ -28,7 +29,7 @@ test "a flick back locks the earlier target, starts a new round and isn't a disp
 test "swinging the stick straight over takes a flick back" {
   var targeter = locked_in(yard), stick = Stick.new(), visits = ""
   for tilt in [0.0, 1.0, 1.0, 0.0, 0.0, -1.0, -1.0, -1.0] {
-    _ = show(edit targeter, yard)
+    _ = targeter.update(frame(yard))
     direction = stick.read(vec2(tilt, 0.0), 16ms) else continue
     visits.add(targeter.flick(direction)?.to?.id else ".")
   }
@@ -72,7 +73,7 @@ test "going back can be taken back, with the time counted afresh" {
   var targeter = slip()
   _ = targeter.update(frame(yard, 400ms))
   expect targeter.flick(left)?.to == locked("a")
-  _ = targeter.update(frame([a, b, c, at("d", 500.0, 300.0, distance: 3.0)], 400ms))
+  _ = targeter.update(frame([a, b, c, at("d", 500.0, 300.0)], 400ms))
   expect targeter.flick(right)?.to == locked("b")
   expect targeter.flick(left)?.to == locked("a")
 }
@@ -92,16 +93,16 @@ test "a flick back is within 30 degrees of opposite, whatever its length" {
 
 test "a flick goes back even outside its cone" {
   var targeter = slip()
-  _ = show(edit targeter, [Candidate { ..a, position: vec2(560.0, 200.0) }, b, c])
+  _ = targeter.update(frame([Candidate { ..a, position: vec2(560.0, 200.0) }, b, c]))
   expect targeter.flick(left)?.to == locked("a")
 }
 
 test "a flick is ordinary if the earlier target is left out or out of range" {
   var targeter = slip()
   if each(true, false) {
-    _ = show(edit targeter, [b, c])
+    _ = targeter.update(frame([b, c]))
   } else {
-    _ = show(edit targeter, [Candidate { ..a, distance: 11.0 }, b, c])
+    _ = targeter.update(frame([Candidate { ..a, distance: 11.0 }, b, c]))
   }
 
   expect targeter.flick(left)?.to == locked("c")
@@ -109,8 +110,8 @@ test "a flick is ordinary if the earlier target is left out or out of range" {
 
 test "the earlier target may have been away in between" {
   var targeter = slip()
-  _ = show(edit targeter, [b, c])
-  _ = show(edit targeter, yard)
+  _ = targeter.update(frame([b, c]))
+  _ = targeter.update(frame(yard))
   expect targeter.flick(left)?.to == locked("a")
 }
 
@@ -138,13 +139,13 @@ test "cycling ends the chance" {
 
 test "a flick from the aim can't be taken back" {
   var targeter = Targeter<Text>.new(usual)
-  _ = show(edit targeter, yard)
+  _ = targeter.update(frame(yard))
   expect targeter.flick(right)?.to == locked("b")
   expect targeter.flick(left)?.to == locked("c")
 }
 
 test "only the latest flick can be taken back" {
-  var targeter = slip(crowd: [a, b, c, at("e", 750.0, 400.0, distance: 3.0)])
+  var targeter = slip(crowd: [a, b, c, at("e", 750.0, 400.0)])
   expect targeter.flick(right)?.to == locked("e")
   expect targeter.flick(left)?.to == locked("b")
   expect targeter.flick(left)?.to == locked("c")
@@ -154,7 +155,8 @@ test "losing the lock's target ends the chance, even if the lock is passed on" {
   passes_lock = each(false, true)
   var targeter = slip(Settings { ..usual, passes_lock })
   _ = targeter.display()
-  expect show(edit targeter, [a, c])?.to == if passes_lock { locked("a") } else { suggested("a") }
+  expect targeter.update(frame([a, c]))?.to
+    == if passes_lock { locked("a") } else { suggested("a") }
   expect targeter.flick(left)?.to == locked("c")
 }
 
@@ -163,19 +165,19 @@ test "locking what's still displayed ends the chance" {
   expect targeter.lock()?.to == locked("a")
 
   // With the chance left over, this would pick a, which is locked already.
-  _ = show(edit targeter, [a, b, at("west", 300.0)])
+  _ = targeter.update(frame([a, b, at("west", 300.0)]))
   expect targeter.flick(left)?.to == locked("west")
 }
 
 test "switching kinds ends the chance" {
-  chest = Candidate { ..at("chest", 100.0), kind: loot }
+  chest = at("chest", 100.0, kind: loot)
   var targeter = slip()
-  _ = show(edit targeter, [
+  _ = targeter.update(frame([
     Candidate { ..a, priority: -9.0 },
     Candidate { ..b, priority: 9.0 },
     c,
     chest,
-  ])
+  ]))
   expect targeter.switch_kind()?.to == locked("chest", kind: loot)
   expect targeter.switch_kind()?.to == locked("b")
   expect targeter.flick(left)?.to == locked("c")
@@ -184,14 +186,14 @@ test "switching kinds ends the chance" {
 test "the chance outlasts an obstruction of the lock's target, wherever that's put" {
   position = each(b.position, vec2(0.0 / 0.0, 0.0))
   var targeter = slip()
-  expect show(edit targeter, [a, hidden(Candidate { ..b, position }), c])?.reason == :obstructed
+  expect targeter.update(frame([a, hidden(Candidate { ..b, position }), c]))?.reason == :obstructed
   expect targeter.flick(left)?.to == locked("a")
 }
 
 test "a flick from a lost marker can't be taken back, even if its id has come back" {
   var targeter = locked_in(yard)
-  _ = show(edit targeter, [b, c])
-  _ = show(edit targeter, yard)
+  _ = targeter.update(frame([b, c]))
+  _ = targeter.update(frame(yard))
   expect targeter.flick(right)?.to == locked("b")
   expect targeter.flick(left)?.to == locked("c")
 }
@@ -199,14 +201,18 @@ test "a flick from a lost marker can't be taken back, even if its id has come ba
 test "a flick from a newly passed lock is taken back to what was displayed" {
   var targeter = slip(Settings { ..usual, passes_lock: true })
   heir = at("heir", 100.0, priority: 9.0)
-  expect show(edit targeter, [a, c, heir, Candidate { ..b, id: "d" }])?.to == locked("heir")
+  expect targeter.update(frame([a, c, heir, Candidate { ..b, id: "d" }]))?.to == locked("heir")
   expect targeter.flick(right)?.to == locked("d")
   expect targeter.flick(left)?.to == locked("a")
 }
 
 test "a flick doesn't go back to something that's hidden or off the screen" {
   var targeter = slip()
-  _ = show(edit targeter, [each(hidden(a), Candidate { ..a, position: vec2(-1.0, 300.0) }), b, c])
+  _ = targeter.update(frame([
+    each(hidden(a), Candidate { ..a, position: vec2(-1.0, 300.0) }),
+    b,
+    c,
+  ]))
   expect targeter.flick(left)?.to == locked("c")
 }
 
@@ -214,7 +220,7 @@ test "a flick goes back to what's exactly beside the marker, but never against i
   (x, y, id) =
     each((600.0, 300.0, "a"), (600.0, 400.0, "a"), (600.5, 300.0, "c"), (700.0, 400.0, "c"))
   var targeter = slip()
-  _ = show(edit targeter, [Candidate { ..a, position: vec2(x, y) }, b, c])
+  _ = targeter.update(frame([Candidate { ..a, position: vec2(x, y) }, b, c]))
   expect targeter.flick(left)?.to == locked(id)
 }
 
@@ -227,8 +233,8 @@ test "a flick doesn't go back to a suggestion of another kind" {
 test "a flick goes back only if the latest frame has the earlier target as the lock's kind" {
   has_changed_back = each(false, true)
   var targeter = slip()
-  _ = show(edit targeter, [Candidate { ..a, kind: loot }, b, c])
-  if has_changed_back { _ = show(edit targeter, yard) }
+  _ = targeter.update(frame([Candidate { ..a, kind: loot }, b, c]))
+  if has_changed_back { _ = targeter.update(frame(yard)) }
   expect targeter.flick(left)?.to == locked(if has_changed_back { "a" } else { "c" })
 }
 

@@ -1,12 +1,12 @@
 // Candidates whose position isn't finite, as a projection gives for what's level with the camera.
 import targetlock { Candidate, Change, Marker, Settings, Targeter }
 import vectors { vec2 }
-import ../helpers { at, frame, hidden, locked, looking_at, suggested, usual }
+import ../helpers {
+  at, frame, hidden, left, locked, locked_in, looking_at, right, suggested, usual,
+}
 
 const infinity = F64.infinity()
 const nan = 0.0 / 0.0
-const left = vec2(-1.0, 0.0)
-const right = vec2(1.0, 0.0)
 
 const a = at("a", 400.0)
 const b = at("b", 600.0)
@@ -23,8 +23,7 @@ test "something hidden with no finite position doesn't hold up the frame" {
 
 // Returns a targeter whose lock went out of view at x = 650, and has used up half of its grace.
 fn holding_an_unplaced_lock() -> Targeter<Text> {
-  var targeter = looking_at([a, b, c])
-  _ = targeter.lock()
+  var targeter = locked_in([a, b, c])
   expect targeter.update(frame([hidden(at("a", 650.0)), b, c]))?.reason == :obstructed
   expect targeter.update(frame([unplaced_a, b, c], 375ms)) is none
   expect targeter.display()
