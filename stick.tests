@@ -1,22 +1,26 @@
 import random
 import vectors { vec2 }
 
-// Returns the indexes of the readings that complete a flick.
-fn flicks_in(
-  tilts: [F64],
-  elapsed: Duration = 20ms,
+// Gives these tilts to a new stick, and returns the readings that flick, counting from 1.
+fn flicks_at(
+  tilts: [Point],
+  elapsed: Duration = 16ms,
   settings: StickSettings = StickSettings {},
 ) -> List<Int> {
   var stick = Stick.new(settings), found = List<Int>()
   for index, tilt in tilts {
-    if stick.read(vec2(tilt, 0.0), elapsed) is not none { found.push(index) }
+    flick = stick.read(tilt, elapsed) else continue
+    expect flick == tilt
+    found.push(index + 1)
   }
 
   found
 }
 
+fn along_x(tilts: [F64]) -> List<Point> { tilts.map(x => vec2(x, 0.0)) }
+
 test "a quick push is one flick, however long it's held" {
-  expect flicks_in([0.0, 0.5, 0.7, 1.0, 1.0, 1.0], each(1ms, 150ms)) == [2]
+  expect flicks_at(along_x([0.0, 0.5, 0.7, 1.0, 1.0, 1.0]), each(1ms, 150ms)) == [3]
 }
 
 test "a flick has the stick's direction" {
@@ -25,78 +29,67 @@ test "a flick has the stick's direction" {
 }
 
 test "a slow push isn't a flick" {
-  expect flicks_in([0.0, 0.4, 0.5, 0.6, 1.0], 50ms) == [4]
-  expect flicks_in([0.0, 0.4, 0.5, 0.6, 1.0], 51ms).is_empty()
+  expect flicks_at(along_x([0.0, 0.4, 0.5, 0.6, 1.0]), 50ms) == [5]
+  expect flicks_at(along_x([0.0, 0.4, 0.5, 0.6, 1.0]), 51ms).is_empty()
 }
 
 test "wobbling near the rim doesn't flick again" {
-  expect flicks_in([0.8, 0.6, 0.4, 0.4, 0.4, 0.8, 0.6, 0.8]) == [0]
+  expect flicks_at(along_x([0.8, 0.6, 0.4, 0.4, 0.4, 0.8, 0.6, 0.8]), 20ms) == [1]
 }
 
 test "a stick that springs past the middle doesn't flick back" {
-  expect flicks_in([1.0, 0.1, -0.8, -0.2, 0.1, -0.8, 0.0]) == [0]
+  expect flicks_at(along_x([1.0, 0.1, -0.8, -0.2, 0.1, -0.8, 0.0]), 20ms) == [1]
 }
 
 test "a stick that has settled can flick again" {
-  expect flicks_in([1.0, 0.3, 0.0, -1.0, 0.0, 0.0, -1.0], 30ms) == [0, 3, 6]
+  expect flicks_at(along_x([1.0, 0.3, 0.0, -1.0, 0.0, 0.0, -1.0]), 30ms) == [1, 4, 7]
 }
 
-test "a nudge doesn't get in the way of the next flick" { expect flicks_in([0.5, 0.0, 1.0]) == [2] }
+test "a nudge doesn't get in the way of the next flick" {
+  expect flicks_at(along_x([0.5, 0.0, 1.0]), 20ms) == [3]
+}
 
 test "rest_tilt says how far the stick has to come back" {
   settings = StickSettings { rest_tilt: each(0.125, 0.5) }
   rest = settings.rest_tilt
-  expect flicks_in([1.0, rest, rest, 1.0], 30ms, settings) == [0, 3]
-  expect flicks_in([1.0, rest + 0.01, rest + 0.01, 1.0], 30ms, settings) == [0]
+  expect flicks_at(along_x([1.0, rest, rest, 1.0]), 30ms, settings) == [1, 4]
+  expect flicks_at(along_x([1.0, rest + 0.01, rest + 0.01, 1.0]), 30ms, settings) == [1]
 }
 
 test "flick_tilt says how far a flick has to go" {
   flick_tilt = each(0.5, 1.0)
-  expect flicks_in([flick_tilt - 0.01, flick_tilt], settings: StickSettings { flick_tilt }) == [1]
+  expect flicks_at(along_x([flick_tilt - 0.01, flick_tilt]), 20ms, StickSettings { flick_tilt })
+    == [2]
 }
 
 test "a push to the rim reaches a flick_tilt of 1 in any direction" {
   angle = F64(each(0..360)).to_radians()
-  tilts = [(0.0, 0.0), (angle.cos(), angle.sin())]
-  expect flicks_at(tilts, StickSettings { flick_tilt: 1.0 }) == [2]
+  tilts = [vec2(0.0, 0.0), vec2(angle.cos(), angle.sin())]
+  expect flicks_at(tilts, settings: StickSettings { flick_tilt: 1.0 }) == [2]
 }
 
 test "a tilt may be short of flick_tilt by less than a millionth" {
   settings = StickSettings { flick_tilt: 1.0 }
-  expect flicks_at(along_x([0.0, 0.9999995]), settings) == [2]
-  expect flicks_at(along_x([0.0, 0.999998]), settings).is_empty()
+  expect flicks_at(along_x([0.0, 0.9999995]), settings: settings) == [2]
+  expect flicks_at(along_x([0.0, 0.999998]), settings: settings).is_empty()
 }
 
 test "a tilt that's at rest never reaches flick_tilt, however near that is" {
   settings = StickSettings { rest_tilt: 0.5, flick_tilt: 0.5000001 }
-  expect flicks_at(along_x([0.0, 0.5, 1.0, -0.5, -0.5, -0.5, -0.5]), settings) == [3]
+  expect flicks_at(along_x([0.0, 0.5, 1.0, -0.5, -0.5, -0.5, -0.5]), settings: settings) == [3]
 }
 
 test "flick_time says how quick a flick has to be" {
   settings = StickSettings { flick_time: each(0s, 40ms, 2s) }
-  expect flicks_in([0.5, 1.0], settings.flick_time, settings) == [1]
-  expect flicks_in([0.5, 1.0], settings.flick_time + 1us, settings).is_empty()
+  expect flicks_at(along_x([0.5, 1.0]), settings.flick_time, settings) == [2]
+  expect flicks_at(along_x([0.5, 1.0]), settings.flick_time + 1us, settings).is_empty()
 }
 
 test "settle_time says how long the stick has to rest" {
   settings = StickSettings { settle_time: each(5ms, 2s) }
-  expect flicks_in([1.0, 0.0, 0.0, -1.0], settings.settle_time, settings) == [0, 3]
-  expect flicks_in([1.0, 0.0, 0.0, -1.0], settings.settle_time - 1us, settings) == [0]
+  expect flicks_at(along_x([1.0, 0.0, 0.0, -1.0]), settings.settle_time, settings) == [1, 4]
+  expect flicks_at(along_x([1.0, 0.0, 0.0, -1.0]), settings.settle_time - 1us, settings) == [1]
 }
-
-// Returns the readings that flick, counting from 1, at 16 ms each.
-fn flicks_at(tilts: [(F64, F64)], settings: StickSettings = StickSettings {}) -> List<Int> {
-  var stick = Stick.new(settings), found = List<Int>()
-  for index, (x, y) in tilts {
-    flick = stick.read(vec2(x, y), 16ms) else continue
-    expect flick == vec2(x, y)
-    found.push(index + 1)
-  }
-
-  found
-}
-
-fn along_x(tilts: [F64]) -> List<(F64, F64)> { tilts.map(x => (x, 0.0)) }
 
 test "a stick that's swung across and held flicks back, and can be swung back again" {
   tilts = [0.0, 1.0, 1.0, 0.0, 0.0, -1.0, -1.0, -1.0, -1.0, 1.0, 1.0, 1.0]
@@ -104,8 +97,8 @@ test "a stick that's swung across and held flicks back, and can be swung back ag
 }
 
 test "a swing has to be within 30 degrees of opposite" {
-  expect flicks_at(along_x([0.0, 1.0]) + List.filled(3, (-0.8, 0.4))) == [2, 5]
-  expect flicks_at(along_x([0.0, 1.0]) + List.filled(5, (-0.8, 0.5))) == [2]
+  expect flicks_at(along_x([0.0, 1.0]) + List.filled(3, vec2(-0.8, 0.4))) == [2, 5]
+  expect flicks_at(along_x([0.0, 1.0]) + List.filled(5, vec2(-0.8, 0.5))) == [2]
 }
 
 test "a swing that settles on the way is one ordinary flick" {
@@ -118,8 +111,8 @@ test "a break starts a swing's time again" {
 
 test "settle_time says how long a swing has to be held" {
   settings = StickSettings { settle_time: each(5ms, 2s) }
-  expect flicks_in([1.0, -1.0, -1.0], settings.settle_time, settings) == [0, 2]
-  expect flicks_in([1.0, -1.0, -1.0], settings.settle_time - 1us, settings) == [0]
+  expect flicks_at(along_x([1.0, -1.0, -1.0]), settings.settle_time, settings) == [1, 3]
+  expect flicks_at(along_x([1.0, -1.0, -1.0]), settings.settle_time - 1us, settings) == [1]
 }
 
 test "a slow push across isn't a swing once the stick has settled" {
@@ -133,8 +126,8 @@ test "a slow push gives nothing to swing back from" {
 }
 
 test "bad readings and settings are refused" {
-  expect flicks_in([0.0 / 0.0]) fails :bad_tilt
-  expect flicks_in([0.0], -1ms) fails :negative_elapsed
+  expect flicks_at(along_x([0.0 / 0.0]), 20ms) fails :bad_tilt
+  expect flicks_at(along_x([0.0]), -1ms) fails :negative_elapsed
   expect Stick.new(StickSettings { flick_tilt: 1.1 }) fails BadSetting { name: "flick_tilt", .. }
   expect Stick.new(StickSettings { rest_tilt: 0.7 }) fails BadSetting { name: "rest_tilt", .. }
   expect Stick.new(StickSettings { flick_time: -1ms }) fails BadSetting { name: "flick_time", .. }
@@ -234,8 +227,8 @@ test "a push or a swing to any flick_tilt flicks, even if a driver has rounded i
   flick_tilt = min(0.31 + rng.float(), 1.0)
   degrees = rng.below(360)
   (there, back) = (tilt_toward(degrees, flick_tilt), tilt_toward(degrees + 180, flick_tilt))
-  tilts = [there, back, back, back].map(tilt => (F64(F32(tilt.x)), F64(F32(tilt.y))))
-  expect flicks_at(tilts, StickSettings { flick_tilt }) == [1, 4]
+  tilts = [there, back, back, back].map(tilt => vec2(F64(F32(tilt.x)), F64(F32(tilt.y))))
+  expect flicks_at(tilts, settings: StickSettings { flick_tilt }) == [1, 4]
 }
 
 test "a stick that springs past the middle for less than the settle time never flicks back" (
