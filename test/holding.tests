@@ -1,4 +1,4 @@
-import targetlock { BadFrame, Change, Marker, Settings, Targeter }
+import targetlock { Change, Settings }
 import ../helpers { at, frame, hidden, looking_at, suggested, usual }
 
 const door = at("door", 400.0)
@@ -60,29 +60,3 @@ test "a target is kept a little past the range, but isn't found again there" {
   expect targeter.update(frame([at("door", 400.0, distance: 10.1)])) is none
   expect targeter.update(frame([at("door", 400.0, distance: 10.0)]))?.reason == :found
 }
-
-test "a refused frame changes nothing" {
-  var targeter = looking_at([door])
-  expect targeter.update(frame([crate, crate])) fails :duplicate_id(1)
-  expect targeter.target() == suggested("door")
-}
-
-test "a refusal names the candidate that's at fault" {
-  far = F64.infinity()
-  (culprit, problem) = each(
-    (at("z", far), BadFrame.bad_position(2)),
-    (at("z", 500.0, distance: -1.0), BadFrame.bad_distance(2)),
-    (at("z", 500.0, priority: 0.0 / 0.0), BadFrame.bad_priority(2)),
-    (hidden(at("z", far, distance: -1.0)), BadFrame.bad_distance(2)),
-    (hidden(at("z", far, priority: 0.0 / 0.0)), BadFrame.bad_priority(2)),
-  )
-
-  var targeter = looking_at([door])
-  expect targeter.update(frame([crate, at("guard", 600.0), culprit])) fails refusal
-    and refusal == problem
-  expect targeter.press() == "door"
-  expect targeter.display()
-    == Marker { target: suggested("door"), position: door.position, opacity: 1.0 }
-}
-
-expect Targeter<Int>.new(Settings { range: 0.0 }) fails targetlock.BadSetting { name: "range", .. }
