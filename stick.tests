@@ -125,6 +125,28 @@ test "a slow push gives nothing to swing back from" {
   expect flicks_at(along_x(tilts)).is_empty()
 }
 
+test "a tilt that's at rest breaks a swing, however near it is to flick_tilt" {
+  settings = StickSettings { rest_tilt: 0.5, flick_tilt: 0.5000001 }
+  expect flicks_at(along_x([0.0, 1.0, -1.0, -0.5, -0.5]), settings: settings) == [2]
+  expect flicks_at(along_x([0.0, 1.0, -1.0, -0.6, -0.6]), settings: settings) == [2, 5]
+}
+
+test "a roll round the rim is a swing only if it stays across" {
+  (up, down) = (vec2(0.0, -1.0), vec2(0.0, 1.0))
+  half_turn = along_x([0.0, 1.0]) + [down] + along_x([-1.0, -1.0])
+  expect flicks_at(half_turn + along_x([-1.0])) == [2, 6]
+  expect flicks_at(half_turn + [up] + along_x([1.0, 1.0, 1.0])) == [2]
+}
+
+test "with no settle time, every swing flicks at once" {
+  settings = StickSettings { settle_time: 0s }
+  expect flicks_at(along_x([0.0, 1.0, -1.0, 1.0]), settings: settings) == [2, 3, 4]
+}
+
+test "a reading's tilt is checked before its elapsed time" {
+  expect flicks_at(along_x([0.0 / 0.0]), -1ms) fails :bad_tilt
+}
+
 test "bad readings and settings are refused" {
   expect flicks_at(along_x([0.0 / 0.0]), 20ms) fails :bad_tilt
   expect flicks_at(along_x([0.0]), -1ms) fails :negative_elapsed

@@ -163,3 +163,30 @@ test "with no marker, cycling starts at the best" {
   _ = targeter.update(frame([a, b, c]))
   expect cycled(edit targeter, 3) == "bca"
 }
+
+test "cycling passes over a suggestion that's a little out of range, though a lock takes it" {
+  var targeter = looking_at([at("a", 400.0), at("b", 500.0)])
+  expect targeter.update(frame([at("a", 400.0, distance: 11.0), at("b", 500.0)])) is none
+  if each(true, false) {
+    expect targeter.cycle()?.to == locked("b")
+  } else {
+    expect targeter.lock()?.to == locked("a")
+  }
+}
+
+test "cycling starts from what was displayed, even if the suggestion has moved since" {
+  var targeter = looking_at([at("c", 700.0)])
+  later = frame([at("c", 700.0), at("a", 400.0)], 150ms)
+  expect targeter.update(later) is none
+  expect targeter.update(later)?.to == suggested("a")
+  expect targeter.cycle()?.to == locked("c")
+  expect targeter.cycle()?.to == locked("a")
+}
+
+test "with nothing displayed, cycling starts at the best and not at a steady suggestion" {
+  var targeter = Targeter<Text>.new(usual)
+  _ = targeter.update(frame([at("s", 430.0)]))
+  expect targeter.update(frame([at("s", 430.0), at("t", 400.0)])) is none
+  expect targeter.target() == suggested("s")
+  expect targeter.cycle()?.to == locked("t")
+}

@@ -1,6 +1,7 @@
 // What a game sees when a frame or its settings are refused.
-import targetlock { BadFrame, BadSetting, Marker, Settings, Targeter }
-import ../helpers { at, frame, hidden, looking_at, suggested }
+import targetlock { BadFrame, BadSetting, Candidate, Frame, Marker, Settings, Targeter }
+import vectors { vec2 }
+import ../helpers { at, frame, hidden, looking_at, suggested, usual }
 
 const door = at("door", 400.0)
 const crate = at("crate", 700.0)
@@ -30,3 +31,35 @@ test "a refusal names the candidate that's at fault" {
 }
 
 expect Targeter<Int>.new(Settings { range: 0.0 }) fails BadSetting { name: "range", .. }
+
+test "a bad own range is named by its candidate's place in the list" {
+  (a, b, c) = (at("a", 400.0), at("b", 500.0), at("c", 700.0))
+  var targeter = Targeter<Text>.new(usual)
+  expect targeter.update(frame([Candidate { ..a, range: 0.0 }, b, c])) fails :bad_range(0)
+  expect targeter.update(frame([a, Candidate { ..b, range: 0.0 }, c])) fails problem
+    and problem == :bad_range(1)
+    and "{problem}" == "candidate 1 has a range that isn't finite and over 0"
+}
+
+test "a bad setting prints as its name and what it must be" {
+  expect Targeter<Int>.new(Settings { range: 0.0 }) fails problem
+    and "{problem}" == "the setting range must be finite and over 0"
+}
+
+test "a frame's faults are named in order: elapsed time, screen, aim and then candidates" {
+  var targeter = Targeter<Text>.new(usual)
+  var next = Frame {
+    elapsed: -1ms,
+    screen: vec2(-800.0, 600.0),
+    aim: vec2(0.0 / 0.0, 300.0),
+    candidates: [at("a", 400.0, distance: -1.0)],
+  }
+
+  expect targeter.update(next) fails :negative_elapsed
+  next.elapsed = 16ms
+  expect targeter.update(next) fails :bad_screen
+  next.screen = vec2(800.0, 600.0)
+  expect targeter.update(next) fails :bad_aim
+  next.aim = vec2(400.0, 300.0)
+  expect targeter.update(next) fails :bad_distance(0)
+}

@@ -80,3 +80,11 @@ test "a kind can be any Int" {
   ])
   for kind in [highest, lowest, -1, 0] { expect targeter.switch_kind()?.to?.kind == kind }
 }
+
+test "switching leaves a hidden lock, and doesn't come back to it" {
+  chest = at("p", 500.0, kind: loot)
+  var targeter = locked_in([a, chest])
+  expect targeter.update(frame([hidden(a), chest]))?.to == locked("a", true)
+  expect targeter.switch_kind()?.to == locked("p", kind: loot)
+  expect targeter.switch_kind() is none and targeter.target() == locked("p", kind: loot)
+}
