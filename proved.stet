@@ -427,7 +427,7 @@ pub fn a_target_stays_at_its_last_finite_position(
 }
 
 // Returns how long something has been true without a break, counting from the first time that it
-// was seen to be.
+// was seen to be. Keep this apart from `timing.lasted`, which it checks.
 fn streak(so_far: Duration?, is_true: Bool, elapsed: Duration) -> Duration? {
   if is_true { so_far.map(time => time + elapsed) else 0s } else { none }
 }

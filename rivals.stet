@@ -1,6 +1,7 @@
 // Keeps a suggestion steady, by making its rivals earn its place.
 import ./scene { Choice, Scene }
 import ./settings { Settings }
+import ./timing { lasted }
 
 // How long each candidate that's clearly better than the suggestion has been so. Each is timed
 // separately, so two that take turns to be best can't keep a poor suggestion in place, and one
@@ -73,9 +74,9 @@ internal fn Rivals.advance(
     if not sighting.is_in_range { continue }
     if sighting.is_in_view {
       if score_to_beat is some(score) and not (sighting.score > score) { continue }
-      leads[id] = Lead { time: if @leads.get(id) is some(lead) { lead.time + elapsed } else { 0s } }
+      leads[id] = Lead { time: lasted(@leads.get(id)?.time, elapsed) }
     } else if @leads.get(id) is some(lead) {
-      hidden_for = if lead.hidden_for is some(time) { time + elapsed } else { 0s }
+      hidden_for = lasted(lead.hidden_for, elapsed)
       if hidden_for < settings.grace { leads[id] = Lead { ..lead, hidden_for } }
     }
   }

@@ -2,6 +2,7 @@
 import ./flicks { reverses }
 import ./scene { Point }
 import ./settings { BadSetting, check_setting, check_time }
+import ./timing { lasted }
 
 // A tilt that's short of flick_tilt by less than this has reached it. A stick at the rim often has
 // a length that rounds to just under 1.
@@ -75,7 +76,7 @@ pub fn Stick.read(edit self, tilt: Point, elapsed: Duration) -> Point? fails Bad
 
   is_far_enough = not is_at_rest and @settings.flick_tilt - amount < tilt_tolerance
   is_across = is_far_enough and @last_flick is some(first) and reverses(first, tilt)
-  @across_for = if is_across { @across_for.map(time => time + elapsed) else 0s } else { none }
+  @across_for = if is_across { lasted(@across_for, elapsed) } else { none }
 
   is_quick_push = is_far_enough and @phase is :pushing(_)
   is_swing = @across_for is some(time) and time >= @settings.settle_time

@@ -1,6 +1,7 @@
 // Follows one candidate from frame to frame, and decides when it's lost.
 import ./scene { Choice, Frame, Point, Scene }
 import ./settings { Settings }
+import ./timing { lasted }
 
 pub data Track<Id: Key + Copy + Owned> {
   id: Id,
@@ -43,8 +44,7 @@ pub fn Track.follow(self, scene: Scene<Id>, elapsed: Duration, grace: Duration) 
     return :kept(Track { id: @id, kind: @kind, position: sighting.position })
   }
 
-  // The first hidden frame counts for nothing, so that one slow frame can't use up the grace.
-  hidden_for = if @hidden_for is some(time) { time + elapsed } else { 0s }
+  hidden_for = lasted(@hidden_for, elapsed)
   if hidden_for >= grace { return :lost(:hidden_too_long) }
   position = if sighting.position.is_finite() { sighting.position } else { @position }
   :kept(Track { id: @id, kind: @kind, position, hidden_for })
