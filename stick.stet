@@ -33,17 +33,21 @@ BadReading is Shown {
   }
 }
 
-// Each Duration is the time since the first reading in that phase.
-type Phase = ready | pushing(Duration) | spent | settling(Duration)
+// A Duration is the time since the first reading in that phase. A Point is the tilt of the flick
+// that the stick could swing back from, and a slow push leaves none.
+type Phase =
+  // It's at rest and has settled, so the next push can be a flick.
+  | ready
+  // It has left rest, and can still reach flick_tilt in time.
+  | pushing(Duration)
+  // It hasn't settled since a flick or a slow push, and is neither at rest nor across.
+  | spent(Point?)
+  // It's being held opposite to its flick.
+  | across(Point, Duration)
+  // It's back at rest, but not yet for long enough.
+  | settling(Point?, Duration)
 
-pub type Stick {
-  settings: StickSettings,
-  phase: Phase = :ready,
-  // The tilt of the latest flick, until the stick has settled.
-  last_flick: Point? = none,
-  // The time since the first reading that was across from that flick, if the latest one was.
-  across_for: Duration? = none,
-}
+pub type Stick { settings: StickSettings, phase: Phase = :ready }
 
 pub fn Stick.new(settings: StickSettings = StickSettings {}) -> Stick fails BadSetting {
   claim succeeds == settings.is_valid()
@@ -70,38 +74,45 @@ pub fn Stick.read(edit self, tilt: Point, elapsed: Duration) -> Point? fails Bad
   if elapsed < 0s { fail :negative_elapsed }
 
   amount = tilt.length()
-  is_at_rest = amount <= @settings.rest_tilt
-  @phase = if is_at_rest { @after_rest(elapsed) } else { @after_push(elapsed) }
-  if @phase is :ready { @last_flick = none }
+  if amount <= @settings.rest_tilt {
+    @phase = @after_rest(elapsed)
+    return none
+  }
 
-  is_far_enough = not is_at_rest and @settings.flick_tilt - amount < tilt_tolerance
-  is_across = is_far_enough and @last_flick is some(first) and reverses(first, tilt)
-  @across_for = if is_across { lasted(@across_for, elapsed) } else { none }
-
-  is_quick_push = is_far_enough and @phase is :pushing(_)
-  is_swing = @across_for is some(time) and time >= @settings.settle_time
+  is_far_enough = @settings.flick_tilt - amount < tilt_tolerance
+  @phase = @after_push(tilt, is_far_enough, elapsed)
+  is_quick_push = @phase is :pushing(_) and is_far_enough
+  is_swing = @phase is :across(_, time) and time >= @settings.settle_time
   if not (is_quick_push or is_swing) { return none }
-  @phase = :spent
-  @last_flick = tilt
-  @across_for = none
+  @phase = :spent(tilt)
   tilt
 }
 
 fn Stick.after_rest(self, elapsed: Duration) -> Phase {
-  rested = match @phase {
-    :ready | :pushing(_) => return :ready
-    :spent => 0s
-    :settling(time) => time + elapsed
-  }
-
-  if rested >= @settings.settle_time { :ready } else { :settling(rested) }
+  if @phase is :ready | :pushing(_) { return :ready }
+  so_far = if @phase is :settling(_, time) { some(time) } else { none }
+  rested = lasted(so_far, elapsed)
+  if rested >= @settings.settle_time { :ready } else { :settling(@phase.last_flick(), rested) }
 }
 
-fn Stick.after_push(self, elapsed: Duration) -> Phase {
-  match @phase {
-    :ready => :pushing(0s)
-    :pushing(time) if time + elapsed <= @settings.flick_time => :pushing(time + elapsed)
-    :pushing(_) | :spent | :settling(_) => :spent
+fn Stick.after_push(self, tilt: Point, is_far_enough: Bool, elapsed: Duration) -> Phase {
+  if @phase is :ready | :pushing(_) {
+    so_far = if @phase is :pushing(time) { some(time) } else { none }
+    pushed = lasted(so_far, elapsed)
+    return if pushed <= @settings.flick_time { :pushing(pushed) } else { :spent(none) }
+  }
+
+  flick = @phase.last_flick() else return :spent(none)
+  if not (is_far_enough and reverses(flick, tilt)) { return :spent(flick) }
+  so_far = if @phase is :across(_, time) { some(time) } else { none }
+  :across(flick, lasted(so_far, elapsed))
+}
+
+fn Phase.last_flick(self) -> Point? {
+  match self {
+    :ready | :pushing(_) => none
+    :spent(flick) | :settling(flick, _) => flick
+    :across(flick, _) => flick
   }
 }
 
@@ -122,22 +133,27 @@ internal spec fn Stick.fits(
   identical(@settings, settings) and match @phase {
     :ready => is_armed and pushed_for is none
     :pushing(time) => is_armed and pushed_for == time and rested_for is none
-    :spent => not is_armed and rested_for is none
-    :settling(time) => not is_armed and rested_for == time
+    :spent(_) | :across(_, _) => not is_armed and rested_for is none
+    :settling(_, time) => not is_armed and rested_for == time
   }
 }
 
 // The stick's own records of a swing, which proved.stet shows to be right.
 internal spec fn Stick.has_swing(self, last_flick: Point?, across_for: Duration?) -> Bool {
-  identical(@last_flick, last_flick) and @across_for == across_for
+  match @phase {
+    :ready | :pushing(_) => last_flick is none and across_for is none
+    :spent(flick) | :settling(flick, _) => identical(flick, last_flick) and across_for is none
+    :across(flick, time) => identical(some(flick), last_flick) and across_for == time
+  }
 }
 
 internal spec fn Stick.settles_in(self, time: Duration) -> Bool { @settings.settle_time == time }
 
 // Whether the stick isn't armed, and has counted no more than this toward settling or a swing.
 internal spec fn Stick.has_waited_at_most(self, waited: Duration?) -> Bool {
-  @phase is :spent | :settling(_)
-    and (if waited is some(most) { most >= 0s })
-    and (if @phase is :settling(time) { waited is some(most) and time <= most })
-    and (if @across_for is some(time) { waited is some(most) and time <= most })
+  (if waited is some(most) { most >= 0s }) and match @phase {
+    :ready | :pushing(_) => false
+    :spent(_) => true
+    :across(_, time) | :settling(_, time) => waited is some(most) and time <= most
+  }
 }
