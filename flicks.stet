@@ -17,7 +17,8 @@ pub fn choose<Id: Key + Copy + Owned>(
   degrees: F64,
 ) -> Choice<Id>? {
   claim if result is some(choice) {
-    scene.offers(choice, none) and is_best(scene, only_kind, choice.id, origin, direction, degrees)
+    choice.is_picked_from(scene, none)
+      and is_best(scene, only_kind, choice.id, origin, direction, degrees)
   } else {
     not has_choice(scene, only_kind, origin, direction, degrees)
   }
@@ -60,7 +61,7 @@ pub fn WayBack.choose(
   direction: Point,
 ) -> Choice<Id>? {
   claim (result is not none) == @is_taken(scene, only_kind, origin, direction)
-  claim if result is some(choice) { choice.id == @earlier and scene.offers(choice, none) }
+  claim if result is some(choice) { choice.id == @earlier and choice.is_picked_from(scene, none) }
 
   sighting = try scene.sightings.get(@earlier)
   if not sighting.is_selectable(only_kind) { return none }

@@ -215,7 +215,7 @@ pub fn cycling_is_fair(
     match call {
       :update(frame) => {
         change = targeter.update(frame) catch _ { continue }
-        spec is_selectable = frame.offers(waiting, settings) and frame.has_as(waiting, kind)
+        spec is_selectable = frame.can_select(waiting, settings) and frame.has_as(waiting, kind)
         spec turn = heir_in(change)
         spec was_owed = is_owed and frame.has_anything_nearby(settings)
         spec is_owed = turn != waiting and (turn == served or was_owed)
@@ -472,7 +472,7 @@ pub fn stick_obeys_its_settings(settings: StickSettings, readings: [(Point, Dura
 
 // Whatever a stick did before, a flick is never followed by another in less than settle_time,
 // wherever it springs to. The next reading's own time doesn't count, so a slow frame is no help.
-pub fn a_brief_spring_never_flicks(
+pub fn flicks_are_a_settle_time_apart(
   edit stick: Stick,
   settle_time: Duration,
   flick: (Point, Duration),

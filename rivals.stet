@@ -29,7 +29,7 @@ internal fn Rivals.advance(
 
   // Nothing that's only about as good ever wins.
   claim if result is some(winner) {
-    scene.offers(winner, none) and scene.puts_ahead(winner.id, suggestion, settings)
+    winner.is_picked_from(scene, none) and scene.puts_ahead(winner.id, suggestion, settings)
   }
 
   claim if settings.is_valid() { result?.id != suggestion }

@@ -16,7 +16,7 @@ pub fn Round.new() -> Round<Id> { Round { last_turn: Map(), turns: 0 } }
 // starting with `start` and sweeping right from it, or with the best if there's no start. After
 // those comes the one that has waited longest.
 pub fn Round.next(self, scene: Scene<Id>, only_kind: Int?, start: Track<Id>?) -> Choice<Id>? {
-  claim if result is some(choice) { scene.offers(choice, only_kind) }
+  claim if result is some(choice) { choice.is_picked_from(scene, only_kind) }
   claim every waiting: Id {
     if scene.can_select(waiting, only_kind) {
       result is some(choice) and not @owes_turn(waiting, choice.id)

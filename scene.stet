@@ -67,8 +67,8 @@ pub data Sighting {
   is_in_view: Bool,
   // Whether it's near enough to become the target.
   is_in_range: Bool,
-  // Whether it's near enough to stay the target.
-  is_in_slack: Bool,
+  // Whether it's inside the range and its slack, and so near enough to stay the target.
+  is_nearby: Bool,
 } where position.is_finite() or not is_in_view
 
 // Whether it can become the target. Here and elsewhere, `only_kind` leaves out every other kind,
@@ -97,16 +97,16 @@ pub fn Scene.of_frame(frame: Frame<Id>, settings: Settings) -> Scene<Id> fails B
 
   claim if succeeds {
     every id: Id {
-      result.can_select(id) == frame.offers(id, settings)
+      result.can_select(id) == frame.can_select(id, settings)
         and (result.sightings.get(id)?.is_in_view == true) == frame.shows(id)
-        and (result.sightings.get(id)?.is_in_slack == true) == frame.has_nearby(id, settings)
+        and (result.sightings.get(id)?.is_nearby == true) == frame.has_nearby(id, settings)
         and result.hides_in_range(id) == frame.hides_in_range(id, settings)
     }
   }
 
   claim if succeeds {
     every id: Id, kind: Int {
-      result.can_select(id, kind) == (frame.offers(id, settings) and frame.has_as(id, kind))
+      result.can_select(id, kind) == (frame.can_select(id, settings) and frame.has_as(id, kind))
     }
   }
 
@@ -124,7 +124,7 @@ pub fn Scene.of_frame(frame: Frame<Id>, settings: Settings) -> Scene<Id> fails B
 
   // Whatever is near enough to become the target is near enough to stay it.
   claim if succeeds and settings.is_valid() {
-    every _, sighting in result.sightings { sighting.is_in_slack or not sighting.is_in_range }
+    every _, sighting in result.sightings { sighting.is_nearby or not sighting.is_in_range }
   } by {
     slack_never_shortens_a_range(settings)
   }
@@ -154,7 +154,7 @@ pub fn Scene.of_frame(frame: Frame<Id>, settings: Settings) -> Scene<Id> fails B
       kind: candidate.kind,
       is_in_view: candidate.is_visible and is_on_screen(candidate.position, frame.screen),
       is_in_range: candidate.distance <= range,
-      is_in_slack: candidate.distance <= range * (1.0 + settings.range_slack),
+      is_nearby: candidate.distance <= range * (1.0 + settings.range_slack),
     }
 
     if sightings.put(candidate.id, sighting) is not none { fail :duplicate_id(index) }
@@ -186,8 +186,8 @@ pub fn Scene.can_select(self, id: Id, only_kind: Int? = none) -> Bool {
   @sightings.get(id) is some(sighting) and sighting.is_selectable(only_kind)
 }
 
-// Whether nothing is near enough to keep, hidden or not.
-pub fn Scene.is_deserted(self) -> Bool { not @sightings.any((_, sighting) => sighting.is_in_slack) }
+// Whether nothing is nearby, hidden or not.
+pub fn Scene.is_deserted(self) -> Bool { not @sightings.any((_, sighting) => sighting.is_nearby) }
 
 // Returns the selectable candidate that has the lowest cost, or the first of those that tie. One
 // whose cost is none is left out.
@@ -197,7 +197,7 @@ pub fn Scene.cheapest<Id: Key + Copy + Owned, Cost: Ordered + Plain>(
   cost_of: pure fn(Id, Sighting) -> Cost?,
 ) -> Choice<Id>? {
   claim if result is some(choice) {
-    @offers(choice, only_kind) and cost_of(choice.id, choice.sighting) is not none
+    choice.is_picked_from(self, only_kind) and cost_of(choice.id, choice.sighting) is not none
   }
 
   claim every id, sighting in @sightings {
@@ -217,7 +217,8 @@ pub fn Scene.cheapest<Id: Key + Copy + Owned, Cost: Ordered + Plain>(
   var best: (Choice<Id>, Cost)? = none
   for id, sighting in @sightings {
     invariant if best is some((leader, lowest)) {
-      @offers(leader, only_kind) and identical(cost_of(leader.id, leader.sighting), some(lowest))
+      leader.is_picked_from(self, only_kind)
+        and identical(cost_of(leader.id, leader.sighting), some(lowest))
     }
 
     invariant every other, seen in @sightings {
@@ -240,7 +241,7 @@ pub fn Scene.cheapest<Id: Key + Copy + Owned, Cost: Ordered + Plain>(
 // Returns the selectable candidate that has the highest score.
 pub fn Scene.best(self, only_kind: Int? = none) -> Choice<Id>? {
   claim if result is some(choice) {
-    @offers(choice, none) and @favors(choice.id, only_kind)
+    choice.is_picked_from(self, none) and @favors(choice.id, only_kind)
   } else {
     every id: Id { not @can_select(id, only_kind) }
   }
@@ -319,7 +320,7 @@ spec fn Candidate.is_in_range(self, settings: Settings) -> Bool {
   @distance <= (@range else settings.range)
 }
 
-pub spec fn Candidate.is_near_enough_to_keep(self, settings: Settings) -> Bool {
+pub spec fn Candidate.is_nearby(self, settings: Settings) -> Bool {
   @distance <= (@range else settings.range) * (1.0 + settings.range_slack)
 }
 
@@ -331,7 +332,7 @@ pub spec fn Candidate.score_in(self, frame: Frame<Id>, settings: Settings) -> F6
     - settings.distance_weight * (@distance / settings.range)
 }
 
-pub spec fn Candidate.is_offered_in(self, frame: Frame<Id>, settings: Settings) -> Bool {
+pub spec fn Candidate.is_selectable_in(self, frame: Frame<Id>, settings: Settings) -> Bool {
   @shows_in(frame) and @is_in_range(settings)
 }
 
@@ -346,9 +347,7 @@ pub spec fn Frame.hides_in_range(self, id: Id, settings: Settings) -> Bool {
 }
 
 pub spec fn Frame.has_nearby(self, id: Id, settings: Settings) -> Bool {
-  any candidate in @candidates {
-    candidate.id == id and candidate.is_near_enough_to_keep(settings)
-  }
+  any candidate in @candidates { candidate.id == id and candidate.is_nearby(settings) }
 }
 
 pub spec fn Frame.has_as(self, id: Id, kind: Int) -> Bool {
@@ -356,18 +355,18 @@ pub spec fn Frame.has_as(self, id: Id, kind: Int) -> Bool {
 }
 
 pub spec fn Frame.has_anything_nearby(self, settings: Settings) -> Bool {
-  any candidate in @candidates { candidate.is_near_enough_to_keep(settings) }
+  any candidate in @candidates { candidate.is_nearby(settings) }
 }
 
-pub spec fn Frame.offers(self, id: Id, settings: Settings) -> Bool {
+pub spec fn Frame.can_select(self, id: Id, settings: Settings) -> Bool {
   any candidate in @candidates {
-    candidate.id == id and candidate.is_offered_in(self, settings)
+    candidate.id == id and candidate.is_selectable_in(self, settings)
   }
 }
 
-pub spec fn Frame.offers_kind(self, kind: Int, settings: Settings) -> Bool {
+pub spec fn Frame.can_select_kind(self, kind: Int, settings: Settings) -> Bool {
   any candidate in @candidates {
-    candidate.kind == kind and candidate.is_offered_in(self, settings)
+    candidate.kind == kind and candidate.is_selectable_in(self, settings)
   }
 }
 
@@ -382,7 +381,7 @@ pub spec fn Frame.puts_ahead(self, rival: Id, holder: Id, settings: Settings) ->
     any other in @candidates {
       leader.id == rival
         and other.id == holder
-        and leader.is_offered_in(self, settings)
+        and leader.is_selectable_in(self, settings)
         and if other.position.is_finite() {
           leader.score_in(self, settings) > other.score_in(self, settings) + settings.switch_margin
         }
@@ -391,8 +390,8 @@ pub spec fn Frame.puts_ahead(self, rival: Id, holder: Id, settings: Settings) ->
 }
 
 // Whether this is one of the scene's selectable candidates, with its own sighting.
-pub spec fn Scene.offers(self, choice: Choice<Id>, only_kind: Int?) -> Bool {
-  @can_select(choice.id, only_kind) and identical(@sightings[choice.id], choice.sighting)
+pub spec fn Choice.is_picked_from(self, scene: Scene<Id>, only_kind: Int?) -> Bool {
+  scene.can_select(@id, only_kind) and identical(scene.sightings[@id], @sighting)
 }
 
 pub spec fn Scene.hides_in_range(self, id: Id) -> Bool {
@@ -435,7 +434,7 @@ pub spec fn Scene.puts_ahead(self, rival: Id, holder: Id, settings: Settings) ->
 pub spec fn Frame.favors(self, id: Id, only_kind: Int?, settings: Settings) -> Bool {
   every chosen in @candidates {
     every other in @candidates {
-      if chosen.id == id and other.is_offered_in(self, settings) and other.is_of(only_kind) {
+      if chosen.id == id and other.is_selectable_in(self, settings) and other.is_of(only_kind) {
         not (other.score_in(self, settings) > chosen.score_in(self, settings))
       }
     }
@@ -459,6 +458,6 @@ spec fn describes<Id: Key + Copy + Owned>(
         and sighting.kind == candidate.kind
         and sighting.is_in_view == candidate.shows_in(frame)
         and sighting.is_in_range == candidate.is_in_range(settings)
-        and sighting.is_in_slack == candidate.is_near_enough_to_keep(settings)
+        and sighting.is_nearby == candidate.is_nearby(settings)
     }
 }

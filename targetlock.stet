@@ -350,7 +350,7 @@ pub fn Targeter.update(edit self, frame: Frame<Id>) -> Change<Id>? fails BadFram
   claim if succeeds and is_passed {
     @locked_id() is some(heir)
       and @locked_kind() == (old self).locked_kind()
-      and frame.offers(heir, @settings)
+      and frame.can_select(heir, @settings)
       and frame.favors(heir, (old self).locked_kind(), @settings)
       and @cycling.adds_turn_to(old @cycling, heir)
   }
@@ -395,7 +395,7 @@ pub fn Targeter.update(edit self, frame: Frame<Id>) -> Change<Id>? fails BadFram
   }
 
   claim if succeeds {
-    every id: Id { @can_select(id) == frame.offers(id, @settings) }
+    every id: Id { @can_select(id) == frame.can_select(id, @settings) }
   }
 
   // The best of a kind, which a switch takes, is the frame's best of that kind.
@@ -418,9 +418,9 @@ pub fn Targeter.update(edit self, frame: Frame<Id>) -> Change<Id>? fails BadFram
   // With no target to keep and no lock to pass, the best candidate is suggested, if there is one.
   claim if succeeds and not is_kept and not is_passed {
     if @target() is some(target) {
-      frame.offers(target.id, @settings) and frame.favors(target.id, none, @settings)
+      frame.can_select(target.id, @settings) and frame.favors(target.id, none, @settings)
     } else {
-      every id: Id { not frame.offers(id, @settings) }
+      every id: Id { not frame.can_select(id, @settings) }
     }
   }
 
@@ -459,7 +459,7 @@ pub fn Targeter.update(edit self, frame: Frame<Id>) -> Change<Id>? fails BadFram
   }
 
   prove if @current is some(held) {
-    frame.offers_kind(held.kind, @settings)
+    frame.can_select_kind(held.kind, @settings)
       == any _, sighting in @latest.sightings { sighting.is_selectable(held.kind) }
   }
 
@@ -544,7 +544,7 @@ fn Targeter.advance(edit self, elapsed: Duration) -> Reason {
 }
 
 fn Targeter.suggest(edit self, choice: Choice<Id>?) {
-  proved require if choice is some(made) { @latest.offers(made, none) }
+  proved require if choice is some(made) { made.is_picked_from(@latest, none) }
 
   @current = choice.map(made => Track.start(made))
   @is_locked = false
@@ -553,7 +553,7 @@ fn Targeter.suggest(edit self, choice: Choice<Id>?) {
 }
 
 fn Targeter.pass_lock_to(edit self, heir: Choice<Id>) {
-  proved require @is_locked and @latest.offers(heir, none)
+  proved require @is_locked and heir.is_picked_from(@latest, none)
 
   @cycling.visit(heir.id)
   @current = Track.start(heir)
@@ -621,7 +621,7 @@ spec fn Targeter.passes_lock_in(self, frame: Frame<Id>) -> Bool {
     and @is_locked
     and @current is some(held)
     and not frame.has_as(held.id, held.kind)
-    and frame.offers_kind(held.kind, @settings)
+    and frame.can_select_kind(held.kind, @settings)
 }
 
 // The package's own record of this, which proved.stet shows to be right.
@@ -768,9 +768,7 @@ spec fn Change.is_explained_by(self, frame: Frame<Id>, settings: Settings) -> Bo
       each.id == before.id and each.kind != before.kind
     }
     :lost(:out_of_range) => any each in frame.candidates {
-      each.id == before.id
-        and each.kind == before.kind
-        and not each.is_near_enough_to_keep(settings)
+      each.id == before.id and each.kind == before.kind and not each.is_nearby(settings)
     }
     :lost(:hidden_too_long) => frame.has_as(before.id, before.kind)
       and frame.has_nearby(before.id, settings)

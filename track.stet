@@ -39,7 +39,7 @@ pub fn Track.follow(self, scene: Scene<Id>, elapsed: Duration, grace: Duration) 
 
   sighting = scene.sightings.get(@id) else return :lost(:removed)
   if sighting.kind != @kind { return :lost(:changed_kind) }
-  if not sighting.is_in_slack { return :lost(:out_of_range) }
+  if not sighting.is_nearby { return :lost(:out_of_range) }
   if sighting.is_in_view {
     return :kept(Track { id: @id, kind: @kind, position: sighting.position })
   }
@@ -77,7 +77,7 @@ pub spec fn Track.survives(self, frame: Frame<Id>, settings: Settings) -> Bool {
   any candidate in frame.candidates {
     candidate.id == @id
       and candidate.kind == @kind
-      and candidate.is_near_enough_to_keep(settings)
+      and candidate.is_nearby(settings)
       and (is_in_grace or candidate.shows_in(frame))
   }
 }
