@@ -1,5 +1,6 @@
 // Decides which candidate a flick means.
-import ./scene { Choice, Point, Scene }
+import ./frame { Point }
+import ./scene { Choice, Scene }
 
 // A pixel to the side of a flick's line costs as much as this many along it.
 const sideways_cost = 2.0

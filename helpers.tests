@@ -1,9 +1,7 @@
 // The small world that most tests share. Its screen is 800 by 600, so a candidate loses 0.2 of its
 // score for each 100 pixels that it is from the middle, at (400, 300).
 import vectors { vec2 }
-import ./scene { Candidate, Frame }
-import ./settings { Settings }
-import ./targetlock { Target, Targeter }
+import ./targetlock { Candidate, Frame, Settings, Target, Targeter }
 
 pub const usual = Settings { range: 10.0 }
 

@@ -2,7 +2,8 @@
 //
 // It goes by which candidates have had their turn, and uses their positions only to order those
 // that haven't. So however they move, none is skipped and none gets two turns.
-import ./scene { Choice, Point, Scene }
+import ./frame { Point }
+import ./scene { Choice, Scene }
 import ./track { Track }
 
 // The number of each candidate's latest turn, and how many turns there have been. A round can hold

@@ -1,6 +1,6 @@
 // Picks out flicks from the readings of an analog stick.
 import ./flicks { reverses }
-import ./scene { Point }
+import ./frame { Point }
 import ./settings { BadSetting, check_setting, check_time }
 import ./timing { lasted }
 

@@ -5,6 +5,7 @@ pub module
 must only panic explicitly
 
 import ./flicks { WayBack }
+import ./frame
 import ./rivals { Lead, Rivals, is_long_enough, lead_after }
 import ./round { Round }
 import ./scene { Choice, Scene }
@@ -12,10 +13,10 @@ import ./settings as tuning
 import ./stick
 import ./track { Track }
 
-pub type Point = scene.Point
-pub type Candidate<Id: Key + Copy + Owned> = scene.Candidate<Id>
-pub type Frame<Id: Key + Copy + Owned> = scene.Frame<Id>
-pub type BadFrame = scene.BadFrame
+pub type Point = frame.Point
+pub type Candidate<Id: Key + Copy + Owned> = frame.Candidate<Id>
+pub type Frame<Id: Key + Copy + Owned> = frame.Frame<Id>
+pub type BadFrame = frame.BadFrame
 pub type Loss = track.Loss
 pub type Settings = tuning.Settings
 pub type BadSetting = tuning.BadSetting

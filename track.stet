@@ -1,5 +1,6 @@
 // Follows one candidate from frame to frame, and decides when it's lost.
-import ./scene { Choice, Frame, Point, Scene }
+import ./frame { Frame, Point }
+import ./scene { Choice, Scene }
 import ./settings { Settings }
 import ./timing { lasted }
 
