@@ -3,7 +3,7 @@
 // It goes by which candidates have had their turn, and uses their positions only to order those
 // that haven't. So however they move, none is skipped and none gets two turns.
 import ./frame { Point }
-import ./scene { Choice, Scene }
+import ./scene { Choice, Scene, Sighting }
 import ./track { Track }
 
 // The number of each candidate's latest turn, and how many turns there have been. A round can hold
@@ -25,28 +25,37 @@ pub fn Round.next(self, scene: Scene<Id>, only_kind: Int?, start: Track<Id>?) ->
   }
 
   newcomer = if start is some(from) {
-    scene.cheapest(only_kind, (id, sighting) => {
-      if @last_turn.has(id) {
-        none
-      } else {
-        some((id != from.id, sweep_order(from.position, sighting.position)))
-      }
-    })
+    @first_newcomer(scene, only_kind, (id, sighting) => sweep_order(from, id, sighting.position))
   } else {
-    scene.cheapest(only_kind, (id, sighting) => if @last_turn.has(id) {
-      none
-    } else {
-      some(-sighting.score)
-    })
+    @first_newcomer(scene, only_kind, (_, sighting) => -sighting.score)
   }
 
   newcomer else scene.cheapest(only_kind, (id, _) => @last_turn.get(id))
 }
 
+// Returns the selectable candidate that comes first in some order, of those that have had no turn.
+fn Round.first_newcomer<Id: Key + Copy + Owned, Place: Ordered + Plain>(
+  self,
+  scene: Scene<Id>,
+  only_kind: Int?,
+  place_of: pure fn(Id, Sighting) -> Place,
+) -> Choice<Id>? {
+  scene.cheapest(only_kind, (id, sighting) => {
+    if @last_turn.has(id) { none } else { some(place_of(id, sighting)) }
+  })
+}
+
 // Orders the screen from left to right and then downward, beginning at `start` and wrapping around.
-fn sweep_order(start: Point, position: Point) -> (Bool, F64, F64) {
-  has_wrapped = (position.x, position.y) < (start.x, start.y)
-  (has_wrapped, position.x, position.y)
+// False sorts before true, so each Bool sends something to the back. The first puts the start ahead
+// of anything else on its spot, and the second leaves what's behind the start until last.
+fn sweep_order<Id: Key + Copy + Owned>(
+  start: Track<Id>,
+  id: Id,
+  position: Point,
+) -> (Bool, Bool, F64, F64) {
+  is_another = id != start.id
+  has_wrapped = (position.x, position.y) < (start.position.x, start.position.y)
+  (is_another, has_wrapped, position.x, position.y)
 }
 
 // Records a turn.

@@ -203,6 +203,7 @@ pub fn Scene.kind_after(self, start: Int?) -> Int? {
     @has_no_other_kind(start)
   }
 
+  // False sorts before true, so every kind above the start comes before any that's below it.
   example = try @cheapest(none, (_, sighting) => {
     has_wrapped = start is some(kind) and sighting.kind < kind
     if start == sighting.kind { none } else { some((has_wrapped, sighting.kind)) }
