@@ -6,6 +6,7 @@ must only panic explicitly
 
 import ./flicks { WayBack }
 import ./frame
+import ./hold { Held }
 import ./rivals { Lead, Rivals, is_long_enough, lead_after }
 import ./round { Round }
 import ./scene { Choice, Scene }
@@ -66,29 +67,15 @@ pub type Reason =
 pub type Targeter<Id: Key + Copy + Owned> {
   pub readonly settings: Settings,
   latest: Scene<Id>,
-  current: Track<Id>? = none,
-  is_locked: Bool = false,
-  // Whether the lock, if there is one, was passed on and hasn't been displayed or moved since.
-  is_newly_passed: Bool = false,
-  rivals: Rivals<Id> = Rivals.new(),
+  current: Held<Id>? = none,
   cycling: Round<Id> = Round.new(),
   // What the player last saw, until it's lost. The target may have moved on since.
   displayed: Track<Id>? = none,
   // Where the latest display put the marker. This outlasts the loss of what was displayed.
   drawn_at: Point? = none,
-  // The chance to take back the flick that made the lock, for as long as that lasts.
-  way_back: WayBack<Id>? = none,
 }
   claim @settings.is_valid()
-  claim if @is_locked { @current is some(held) and @cycling.ends_with(held.id) }
-
-  // Only a lock that the player made can be taken back.
-  claim if @way_back is not none { @is_locked and not @is_newly_passed }
-
-  // Only a suggestion has rivals.
-  claim if @is_locked or @current is none {
-    every id: Id { @rivals.lead_of(id) is none }
-  }
+  claim if @locked_id() is some(id) { @cycling.ends_with(id) }
 
   claim every pub method {
     if (old self).is_up_to_date() { @is_up_to_date() }
@@ -101,7 +88,10 @@ pub type Targeter<Id: Key + Copy + Owned> {
 
   // Any other call ends the chance to take back a flick exactly if it changes the target.
   claim every pub method except [flick, update] {
-    identical(@way_back, if @target() == (old self).target() { old @way_back } else { none })
+    identical(
+      @way_back(),
+      if @target() == (old self).target() { (old self).way_back() } else { none },
+    )
   }
 
 pub fn Targeter.new(settings: Settings) -> Targeter<Id> fails BadSetting {
@@ -118,11 +108,11 @@ pub fn Targeter.new(settings: Settings) -> Targeter<Id> fails BadSetting {
 
 // Returns the target as it is now, which the player may not have seen yet.
 pub fn Targeter.target(self) -> Target<Id>? {
-  @current.map(current => Target {
-    id: current.id,
-    is_locked: @is_locked,
-    is_obstructed: current.hidden_for is not none,
-    kind: current.kind,
+  @current.map(held => Target {
+    id: held.track.id,
+    is_locked: held.is_locked(),
+    is_obstructed: held.track.hidden_for is not none,
+    kind: held.track.kind,
   })
 }
 
@@ -136,14 +126,14 @@ pub fn Targeter.display(edit self) -> Marker<Id>? {
       and if given.is_finite() { identical(given, marker.position) }
   }
 
-  @displayed = @current
-  @drawn_at = @current?.position
-  @is_newly_passed = false
-  current = try @current
+  if edit @current is some(held) and held.hold is :newly_passed { held.hold = :locked(none) }
+  @displayed = @current?.track
+  @drawn_at = @displayed?.position
+  shown = try @displayed
   Marker {
     target: try @target(),
-    position: current.position,
-    opacity: current.grace_left(@settings.grace),
+    position: shown.position,
+    opacity: shown.grace_left(@settings.grace),
   }
 }
 
@@ -174,10 +164,10 @@ pub fn Targeter.release(edit self) -> Change<Id>? {
   claim if result is none { identical(self, old self) }
   claim if result is not none { @cycling.is_empty() }
 
-  if not @is_locked { return none }
+  if not @is_locked() { return none }
   before = @target()
-  @is_locked = false
-  @way_back = none
+  edit held = try @current
+  held.hold = :suggested(Rivals.new())
   @cycling = Round.new()
   @change_from(before, :released)
 }
@@ -220,7 +210,7 @@ pub fn Targeter.flick(edit self, direction: Point) -> Change<Id>? {
   // It never goes backward, and only going back can be exactly sideways.
   spec marked = (old self).flick_start()?.position else (old @drawn_at) else (old @latest.aim)
   claim if result is not none {
-    @current is some(held)
+    @track() is some(held)
       and direction.normalize() is some(heading)
       and if (old self).goes_back(marked, direction) {
         (held.position - marked).dot(heading) >= 0.0
@@ -234,7 +224,7 @@ pub fn Targeter.flick(edit self, direction: Point) -> Change<Id>? {
   spec start = (old self).flick_origin()
   claim if (old self).is_up_to_date() {
     if (old self).goes_back(start, direction) {
-      @locked_id() == (old @way_back)?.earlier
+      @locked_id() == (old self).way_back()?.earlier
     } else if flicks.has_choice(@latest, kind, start, direction, @settings.flick_degrees) {
       @locked_id() is some(id)
         and flicks.is_best(@latest, kind, id, start, direction, @settings.flick_degrees)
@@ -248,20 +238,20 @@ pub fn Targeter.flick(edit self, direction: Point) -> Change<Id>? {
     @has_way_back((old self).flick_start()?.id, direction, @settings.take_back_time.micros())
   }
 
-  // The player can't know where a newly passed lock is.
-  seen = if @is_newly_passed { @displayed } else { @anchor() }
+  seen = @known_target()
   origin = seen?.position else @drawn_at else @latest.aim
-  choice = @way_back?.choose(@latest, @locked_kind(), origin, direction)
+  choice = @way_back()?.choose(@latest, @locked_kind(), origin, direction)
     else flicks.choose(@latest, @locked_kind(), origin, direction, @settings.flick_degrees)
     else return none
   if @locked_id() == choice.id { return none }
 
-  change = @lock_onto(Track.start(choice), :flicked)
-  if seen is some(earlier) and @settings.take_back_time > 0s {
-    @way_back = WayBack { earlier: earlier.id, direction, time_left: @settings.take_back_time }
+  way_back = if seen is some(earlier) and @settings.take_back_time > 0s {
+    some(WayBack { earlier: earlier.id, direction, time_left: @settings.take_back_time })
+  } else {
+    none
   }
 
-  change
+  @lock_onto(Track.start(choice), :flicked, way_back)
 }
 
 // Locks the next candidate of the lock's kind in turn. With no lock, it starts with what a press
@@ -289,7 +279,7 @@ pub fn Targeter.cycle(edit self) -> Change<Id>? {
     if @latest.can_select(id, kind) and (old self).locked_id() != id { result is not none }
   }
 
-  choice = try @cycling.next(@latest, @kind_to_cycle(), @anchor())
+  choice = try @cycling.next(@latest, @kind_to_cycle(), @lock_or_displayed())
 
   // Staying put isn't a turn.
   if @locked_id() == choice.id { return none }
@@ -314,14 +304,14 @@ pub fn Targeter.switch_kind(edit self) -> Change<Id>? {
       and @latest.favors(id, next)
   }
 
-  kind = try @latest.kind_after(@anchor()?.kind)
+  kind = try @latest.kind_after(@lock_or_displayed()?.kind)
   choice = try @latest.best(kind)
   @lock_onto(Track.start(choice), :switched_kind)
 }
 
 // Takes in a frame. One that's refused changes nothing.
 pub fn Targeter.update(edit self, frame: Frame<Id>) -> Change<Id>? fails BadFrame {
-  spec is_kept = (old @current) is some(held) and held.survives(frame, old @settings)
+  spec is_kept = (old self).track() is some(held) and held.survives(frame, old @settings)
   spec is_passed = (old self).passes_lock_in(frame)
 
   claim succeeds == frame.is_valid()
@@ -362,7 +352,7 @@ pub fn Targeter.update(edit self, frame: Frame<Id>) -> Change<Id>? fails BadFram
 
   // The reason is true of the frame, and a target is reported as lost exactly when it's gone.
   claim if succeeds and result is some(change) { change.is_explained_by(frame, @settings) }
-  claim if succeeds and (old @current) is some(held) {
+  claim if succeeds and (old self).track() is some(held) {
     (result is some(change) and change.reason is :lost(_)) != held.survives(frame, @settings)
   }
 
@@ -436,7 +426,7 @@ pub fn Targeter.update(edit self, frame: Frame<Id>) -> Change<Id>? fails BadFram
 
   // The chance to take back a flick runs down, and ends with the lock's target.
   claim if succeeds {
-    identical(@way_back, if is_kept { (old @way_back)?.after(frame.elapsed) } else { none })
+    identical(@way_back(), if is_kept { (old self).way_back()?.after(frame.elapsed) } else { none })
   }
 
   // Nobody is left facing, or about to use, something that the game has removed.
@@ -448,18 +438,18 @@ pub fn Targeter.update(edit self, frame: Frame<Id>) -> Change<Id>? fails BadFram
 
   before = @target()
   @latest = Scene.of_frame(frame, @settings)
-  prove if @current is some(held) {
+  prove if @track() is some(held) {
     (held.follow(@latest, frame.elapsed, @settings.grace) is :kept(_))
       == held.survives(frame, @settings)
   }
 
   // The scene has the lock pass on, and has an heir for it, just if the frame does.
-  prove if @current is some(held) {
+  prove if @track() is some(held) {
     (held.follow(@latest, frame.elapsed, @settings.grace) is :lost(:removed | :changed_kind))
       != frame.has_as(held.id, held.kind)
   }
 
-  prove if @current is some(held) {
+  prove if @track() is some(held) {
     frame.can_select_kind(held.kind, @settings)
       == any _, sighting in @latest.sightings { sighting.is_selectable(held.kind) }
   }
@@ -468,7 +458,6 @@ pub fn Targeter.update(edit self, frame: Frame<Id>) -> Change<Id>? fails BadFram
     @displayed = displayed.follow(@latest, frame.elapsed, @settings.grace).track()
   }
 
-  @way_back = @way_back?.after(frame.elapsed)
   reason = @advance(frame.elapsed)
   if @latest.is_deserted() { @cycling = Round.new() }
   @change_from(before, reason)
@@ -476,35 +465,41 @@ pub fn Targeter.update(edit self, frame: Frame<Id>) -> Change<Id>? fails BadFram
 
 // Moves the target on to the latest scene. It returns the reason that applies if that changed it.
 fn Targeter.advance(edit self, elapsed: Duration) -> Reason {
-  spec followed = old @current.map(held => held.follow(@latest, elapsed, @settings.grace))
+  spec followed = old @track().map(held => held.follow(@latest, elapsed, @settings.grace))
   spec kind = (old self).locked_kind()
   spec is_passed = (old @settings).passes_lock
     and kind is not none
     and followed is some(:lost(:removed | :changed_kind))
     and any _, sighting in (old @latest).sightings { sighting.is_selectable(kind) }
 
-  claim if @current is some(held) { held.is_true_to(@latest) }
-  claim identical(@way_back, if followed is some(:kept(_)) { old @way_back } else { none })
-  claim if not is_passed {
-    identical(@cycling, old @cycling) and @is_newly_passed == old @is_newly_passed
-  }
+  claim if @track() is some(held) { held.is_true_to(@latest) }
+  claim identical(
+    @way_back(),
+    if followed is some(:kept(_)) { (old self).way_back()?.after(elapsed) } else { none },
+  )
+
+  claim if not is_passed { identical(@cycling, old @cycling) }
 
   claim match followed {
     none => result is :found and @suggests_the_best()
     some(:lost(loss)) => result == :lost(loss)
       and if is_passed {
         @locked_id() is some(heir)
-          and @is_newly_passed
+          and @has_newly_passed_lock()
           and @latest.favors(heir, kind)
           and @cycling.adds_turn_to(old @cycling, heir)
       } else {
         @suggests_the_best()
       }
-    some(:kept(kept)) => @is_locked == old @is_locked
+    some(:kept(kept)) => @is_locked() == (old self).is_locked()
+      and @has_newly_passed_lock() == (old self).has_newly_passed_lock()
       and if result is :outscored {
-        not @is_locked and @current is some(rival) and rival.id != kept.id and @can_select(rival.id)
+        not @is_locked()
+          and @track() is some(rival)
+          and rival.id != kept.id
+          and @can_select(rival.id)
       } else {
-        identical(@current, some(kept))
+        identical(@track(), some(kept))
           and if kept.hidden_for is none { result is :revealed } else { result is :obstructed }
       }
   }
@@ -516,15 +511,15 @@ fn Targeter.advance(edit self, elapsed: Duration) -> Reason {
     @judged_rival(id, lead, result)
   }
 
-  current = @current else {
+  edit held = @current else {
     @suggest(@latest.best())
     return :found
   }
 
-  match current.follow(@latest, elapsed, @settings.grace) {
+  match held.track.follow(@latest, elapsed, @settings.grace) {
     :lost(loss) => {
-      can_pass = @settings.passes_lock and @is_locked and loss is :removed | :changed_kind
-      if can_pass and @latest.best(current.kind) is some(heir) {
+      can_pass = @settings.passes_lock and held.is_locked() and loss is :removed | :changed_kind
+      if can_pass and @latest.best(held.track.kind) is some(heir) {
         @pass_lock_to(heir)
       } else {
         @suggest(@latest.best())
@@ -533,13 +528,14 @@ fn Targeter.advance(edit self, elapsed: Duration) -> Reason {
       :lost(loss)
     }
     :kept(kept) => {
-      @current = kept
-      if not @is_locked and @rivals.advance(kept.id, @latest, elapsed, @settings) is some(winner) {
+      is_hidden = kept.hidden_for is not none
+      held.track = kept
+      if held.count_frame(@latest, elapsed, @settings) is some(winner) {
         @suggest(winner)
         return :outscored
       }
 
-      if kept.hidden_for is none { :revealed } else { :obstructed }
+      if is_hidden { :obstructed } else { :revealed }
     }
   }
 }
@@ -547,53 +543,60 @@ fn Targeter.advance(edit self, elapsed: Duration) -> Reason {
 fn Targeter.suggest(edit self, choice: Choice<Id>?) {
   proved require if choice is some(made) { made.is_picked_from(@latest, none) }
 
-  @current = choice.map(made => Track.start(made))
-  @is_locked = false
-  @way_back = none
-  @rivals = Rivals.new()
+  @current = choice.map(made => Held { track: Track.start(made), hold: :suggested(Rivals.new()) })
 }
 
 fn Targeter.pass_lock_to(edit self, heir: Choice<Id>) {
-  proved require @is_locked and heir.is_picked_from(@latest, none)
+  proved require @is_locked() and heir.is_picked_from(@latest, none)
 
   @cycling.visit(heir.id)
-  @current = Track.start(heir)
-  @is_newly_passed = true
-  @way_back = none
+  @current = Held { track: Track.start(heir), hold: :newly_passed }
 }
 
-fn Targeter.lock_onto(edit self, take choice: Track<Id>, reason: Reason) -> Change<Id>? {
+fn Targeter.lock_onto(
+  edit self,
+  take track: Track<Id>,
+  reason: Reason,
+  take way_back: WayBack<Id>? = none,
+) -> Change<Id>? {
   before = @target()
   if reason is not :cycled { @cycling = Round.new() }
-  @cycling.visit(choice.id)
-  @current = choice
-  @is_locked = true
-  @is_newly_passed = false
-  @way_back = none
-  @rivals = Rivals.new()
+  @cycling.visit(track.id)
+  @current = Held { track, hold: :locked(way_back) }
   @change_from(before, reason)
 }
 
-// Returns what the player's inputs start from. They know of a lock as soon as they make it, but of
-// a suggestion only once it has been displayed.
-fn Targeter.anchor(self) -> Track<Id>? {
-  if @is_locked { @current } else { @displayed }
+// Returns the target as the player knows it, which is where a flick starts. They know of a lock as
+// soon as they make it, but of a suggestion or a passed lock only once it has been displayed.
+fn Targeter.known_target(self) -> Track<Id>? {
+  if @current is some(held) and held.hold is :locked(_) { held.track } else { @displayed }
+}
+
+// Returns where cycling and switching kinds start. They go on from any lock, seen or not.
+fn Targeter.lock_or_displayed(self) -> Track<Id>? {
+  if @is_locked() { @current?.track } else { @displayed }
 }
 
 // Returns the kind that cycling keeps to, or none if any will do.
 fn Targeter.kind_to_cycle(self) -> Int? {
-  kind = try @anchor()?.kind
-  if @is_locked or @latest.best(kind) is not none { kind } else { none }
+  kind = try @lock_or_displayed()?.kind
+  if @is_locked() or @latest.best(kind) is not none { kind } else { none }
 }
 
+fn Targeter.is_locked(self) -> Bool { @current is some(held) and held.is_locked() }
+
 fn Targeter.locked_id(self) -> Id? {
-  if @is_locked { @current?.id } else { none }
+  if @is_locked() { @current?.track.id } else { none }
 }
 
 fn Targeter.locked_kind(self) -> Int? {
   claim result == if @target()?.is_locked == true { @target()?.kind } else { none }
 
-  if @is_locked { @current?.kind } else { none }
+  if @is_locked() { @current?.track.kind } else { none }
+}
+
+fn Targeter.way_back(self) -> WayBack<Id>? {
+  if @current?.hold is some(:locked(way_back)) { way_back } else { none }
 }
 
 fn Targeter.change_from(self, before: Target<Id>?, reason: Reason) -> Change<Id>? {
@@ -603,11 +606,13 @@ fn Targeter.change_from(self, before: Target<Id>?, reason: Reason) -> Change<Id>
 
 // The rest is for claims.
 
+spec fn Targeter.track(self) -> Track<Id>? { @current?.track }
+
 // Whether the latest frame has this candidate in view and in range.
 pub spec fn Targeter.can_select(self, id: Id) -> Bool { @latest.can_select(id) }
 
 internal spec fn Targeter.suggested_id(self) -> Id? {
-  if @is_locked { none } else { @current?.id }
+  if @is_locked() { none } else { @track()?.id }
 }
 
 internal spec fn Targeter.position_of(self, id: Id) -> Point? {
@@ -619,17 +624,19 @@ internal spec fn Targeter.kind_of(self, id: Id) -> Int? { @latest.sightings.get(
 // Whether a frame should pass the lock on. This is worded from the frame itself.
 spec fn Targeter.passes_lock_in(self, frame: Frame<Id>) -> Bool {
   @settings.passes_lock
-    and @is_locked
-    and @current is some(held)
+    and @is_locked()
+    and @track() is some(held)
     and not frame.has_as(held.id, held.kind)
     and frame.can_select_kind(held.kind, @settings)
 }
 
 // The package's own record of this, which proved.stet shows to be right.
-internal spec fn Targeter.has_newly_passed_lock(self) -> Bool { @is_locked and @is_newly_passed }
+internal spec fn Targeter.has_newly_passed_lock(self) -> Bool {
+  @current?.hold is some(:newly_passed)
+}
 
 spec fn Targeter.flick_start(self) -> Track<Id>? {
-  if @is_locked and not @has_newly_passed_lock() { @current } else { @displayed }
+  if @is_locked() and not @has_newly_passed_lock() { @track() } else { @displayed }
 }
 
 // A flick starts from the lock unless that's newly passed, or else from what was displayed, or else
@@ -640,13 +647,13 @@ internal spec fn Targeter.flick_origin(self) -> Point {
 }
 
 spec fn Targeter.goes_back(self, origin: Point, direction: Point) -> Bool {
-  @way_back is some(way) and way.is_taken(@latest, @locked_kind(), origin, direction)
+  @way_back() is some(way) and way.is_taken(@latest, @locked_kind(), origin, direction)
 }
 
 // The package's own record of the flick that can be taken back, which proved.stet shows to be
 // right.
 internal spec fn Targeter.has_way_back(self, earlier: Id?, first: Point, micros_left: Int) -> Bool {
-  if @way_back is some(way) {
+  if @way_back() is some(way) {
     earlier == way.earlier
       and identical(way.direction, first)
       and 0 < way.time_left.micros() == micros_left
@@ -686,7 +693,7 @@ internal spec fn Targeter.flicked_as_usual(
 // Whether the package has a candidate at this place, as the target, as what was displayed and as
 // something to select, wherever it's any of those.
 internal spec fn Targeter.has_at(self, id: Id, place: Point?) -> Bool {
-  (if @current?.id == id { identical(@current?.position, place) })
+  (if @track()?.id == id { identical(@track()?.position, place) })
     and (if @displayed?.id == id { identical(@displayed?.position, place) })
     and (if @can_select(id) { identical(@position_of(id), place) })
 }
@@ -699,19 +706,21 @@ internal spec fn Targeter.remembers(self, drawn_at: Point?, aim: Point) -> Bool 
 // Whether the target and what was displayed are both as the latest frame has them. That's so for a
 // new Targeter and after every call, though not partway through an update.
 pub spec fn Targeter.is_up_to_date(self) -> Bool {
-  (if @current is some(held) { held.is_true_to(@latest) })
+  (if @track() is some(held) { held.is_true_to(@latest) })
     and (if @displayed is some(seen) { seen.is_true_to(@latest) })
 }
 
 // The package's own counts of how long the target, and what was displayed, have been hidden.
 // proved.stet shows that they're right.
-internal spec fn Targeter.target_hidden_for(self) -> Duration? { @current?.hidden_for }
+internal spec fn Targeter.target_hidden_for(self) -> Duration? { @track()?.hidden_for }
 internal spec fn Targeter.displayed_hidden_for(self) -> Duration? { @displayed?.hidden_for }
 
 internal spec fn Targeter.displayed_kind(self) -> Int? { @displayed?.kind }
 
 // The package's own count of how long a candidate has led the suggestion by the margin.
-internal spec fn Targeter.lead_of(self, id: Id) -> Lead? { @rivals.lead_of(id) }
+internal spec fn Targeter.lead_of(self, id: Id) -> Lead? {
+  if @current?.hold is some(:suggested(rivals)) { rivals.lead_of(id) } else { none }
+}
 
 // Whether cycling owes `waiting` a turn before it gives `served` another.
 pub spec fn Targeter.owes_turn(self, waiting: Id, served: Id) -> Bool {
@@ -724,8 +733,8 @@ spec fn Targeter.is_on_first_turn(self) -> Bool {
 }
 
 spec fn Targeter.suggests_the_best(self) -> Bool {
-  not @is_locked
-    and if @current is some(held) {
+  not @is_locked()
+    and if @track() is some(held) {
       @latest.favors(held.id, none)
     } else {
       every id: Id { not @can_select(id) }
