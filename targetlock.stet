@@ -460,11 +460,12 @@ pub fn Targeter.update(edit self, frame: Frame<Id>) -> Change<Id>? fails BadFram
 
   reason = @advance(frame.elapsed)
   if @latest.is_deserted() { @cycling = Round.new() }
-  @change_from(before, reason)
+  @change_from(before, try reason)
 }
 
-// Moves the target on to the latest scene. It returns the reason that applies if that changed it.
-fn Targeter.advance(edit self, elapsed: Duration) -> Reason {
+// Moves the target on to the latest scene. It returns why that changed the target or its state, or
+// none if it didn't.
+fn Targeter.advance(edit self, elapsed: Duration) -> Reason? {
   spec followed = old @track().map(held => held.follow(@latest, elapsed, @settings.grace))
   spec kind = (old self).locked_kind()
   spec is_passed = (old @settings).passes_lock
@@ -481,7 +482,7 @@ fn Targeter.advance(edit self, elapsed: Duration) -> Reason {
   claim if not is_passed { identical(@cycling, old @cycling) }
 
   claim match followed {
-    none => result is :found and @suggests_the_best()
+    none => @suggests_the_best() and result == @track().map(_ => Reason.found)
     some(:lost(loss)) => result == :lost(loss)
       and if is_passed {
         @locked_id() is some(heir)
@@ -493,14 +494,18 @@ fn Targeter.advance(edit self, elapsed: Duration) -> Reason {
       }
     some(:kept(kept)) => @is_locked() == (old self).is_locked()
       and @has_newly_passed_lock() == (old self).has_newly_passed_lock()
-      and if result is :outscored {
+      and if result == :outscored {
         not @is_locked()
           and @track() is some(rival)
           and rival.id != kept.id
           and @can_select(rival.id)
       } else {
         identical(@track(), some(kept))
-          and if kept.hidden_for is none { result is :revealed } else { result is :obstructed }
+          and match ((old self).target_hidden_for(), kept.hidden_for) {
+            (none, some(_)) => result == :obstructed
+            (some(_), none) => result == :revealed
+            else => result is none
+          }
       }
   }
 
@@ -512,7 +517,7 @@ fn Targeter.advance(edit self, elapsed: Duration) -> Reason {
   }
 
   edit held = @current else {
-    @suggest(@latest.best())
+    @suggest(try @latest.best())
     return :found
   }
 
@@ -528,6 +533,7 @@ fn Targeter.advance(edit self, elapsed: Duration) -> Reason {
       :lost(loss)
     }
     :kept(kept) => {
+      was_hidden = held.track.hidden_for is not none
       is_hidden = kept.hidden_for is not none
       held.track = kept
       if held.count_frame(@latest, elapsed, @settings) is some(winner) {
@@ -535,7 +541,7 @@ fn Targeter.advance(edit self, elapsed: Duration) -> Reason {
         return :outscored
       }
 
-      if is_hidden { :obstructed } else { :revealed }
+      if is_hidden == was_hidden { none } else if is_hidden { :obstructed } else { :revealed }
     }
   }
 }
@@ -558,7 +564,7 @@ fn Targeter.lock_onto(
   take track: Track<Id>,
   reason: Reason,
   take way_back: WayBack<Id>? = none,
-) -> Change<Id>? {
+) -> Change<Id> {
   before = @target()
   if reason is not :cycled { @cycling = Round.new() }
   @cycling.visit(track.id)
@@ -599,9 +605,8 @@ fn Targeter.way_back(self) -> WayBack<Id>? {
   if @current?.hold is some(:locked(way_back)) { way_back } else { none }
 }
 
-fn Targeter.change_from(self, before: Target<Id>?, reason: Reason) -> Change<Id>? {
-  after = @target()
-  if after == before { none } else { Change { from: before, to: after, reason } }
+fn Targeter.change_from(self, take before: Target<Id>?, reason: Reason) -> Change<Id> {
+  Change { from: before, to: @target(), reason }
 }
 
 // The rest is for claims.
