@@ -4,6 +4,8 @@ pub module
 
 must only panic explicitly
 
+part claims/terms, claims/updating, claims/windows
+
 import ./flicks { WayBack }
 import ./frame
 import ./hold { Held }
@@ -607,187 +609,4 @@ fn Targeter.way_back(self) -> WayBack<Id>? {
 
 fn Targeter.change_from(self, take before: Target<Id>?, reason: Reason) -> Change<Id> {
   Change { from: before, to: @target(), reason }
-}
-
-// The rest is for claims.
-
-spec fn Targeter.track(self) -> Track<Id>? { @current?.track }
-
-// Whether the latest frame has this candidate in view and in range.
-pub spec fn Targeter.can_select(self, id: Id) -> Bool { @latest.can_select(id) }
-
-internal spec fn Targeter.suggested_id(self) -> Id? {
-  if @is_locked() { none } else { @track()?.id }
-}
-
-internal spec fn Targeter.position_of(self, id: Id) -> Point? {
-  @latest.sightings.get(id)?.position
-}
-
-internal spec fn Targeter.kind_of(self, id: Id) -> Int? { @latest.sightings.get(id)?.kind }
-
-// Whether a frame should pass the lock on. This is worded from the frame itself.
-spec fn Targeter.passes_lock_in(self, frame: Frame<Id>) -> Bool {
-  @settings.passes_lock
-    and @is_locked()
-    and @track() is some(held)
-    and not frame.has_as(held.id, held.kind)
-    and frame.can_select_kind(held.kind, @settings)
-}
-
-// The package's own record of this, which proved.stet shows to be right.
-internal spec fn Targeter.has_newly_passed_lock(self) -> Bool {
-  @current?.hold is some(:newly_passed)
-}
-
-spec fn Targeter.flick_start(self) -> Track<Id>? {
-  if @is_locked() and not @has_newly_passed_lock() { @track() } else { @displayed }
-}
-
-// A flick starts from the lock unless that's newly passed, or else from what was displayed, or else
-// from where that was drawn before it was lost, or else from the aim.
-internal spec fn Targeter.flick_origin(self) -> Point {
-  start = @flick_start() else return @drawn_at else @latest.aim
-  if @position_of(start.id) is some(given) and given.is_finite() { given } else { start.position }
-}
-
-spec fn Targeter.goes_back(self, origin: Point, direction: Point) -> Bool {
-  @way_back() is some(way) and way.is_taken(@latest, @locked_kind(), origin, direction)
-}
-
-// The package's own record of the flick that can be taken back, which proved.stet shows to be
-// right.
-internal spec fn Targeter.has_way_back(self, earlier: Id?, first: Point, micros_left: Int) -> Bool {
-  if @way_back() is some(way) {
-    earlier == way.earlier
-      and identical(way.direction, first)
-      and 0 < way.time_left.micros() == micros_left
-  } else {
-    earlier is none or micros_left <= 0
-  }
-}
-
-// Whether a flick with this result did what it would if nothing could be taken back.
-internal spec fn Targeter.flicked_as_usual(
-  self,
-  direction: Point,
-  after: Targeter<Id>,
-  change: Change<Id>?,
-) -> Bool {
-  if flicks.has_choice(
-    @latest,
-    @locked_kind(),
-    @flick_origin(),
-    direction,
-    @settings.flick_degrees,
-  ) {
-    after.locked_id() is some(id)
-      and flicks.is_best(
-        @latest,
-        @locked_kind(),
-        id,
-        @flick_origin(),
-        direction,
-        @settings.flick_degrees,
-      )
-  } else {
-    change is none
-  }
-}
-
-// Whether the package has a candidate at this place, as the target, as what was displayed and as
-// something to select, wherever it's any of those.
-internal spec fn Targeter.has_at(self, id: Id, place: Point?) -> Bool {
-  (if @track()?.id == id { identical(@track()?.position, place) })
-    and (if @displayed?.id == id { identical(@displayed?.position, place) })
-    and (if @can_select(id) { identical(@position_of(id), place) })
-}
-
-// The package's own records of the marker's last place and of the aim.
-internal spec fn Targeter.remembers(self, drawn_at: Point?, aim: Point) -> Bool {
-  identical(@drawn_at, drawn_at) and identical(@latest.aim, aim)
-}
-
-// Whether the target and what was displayed are both as the latest frame has them. That's so for a
-// new Targeter and after every call, though not partway through an update.
-pub spec fn Targeter.is_up_to_date(self) -> Bool {
-  (if @track() is some(held) { held.is_true_to(@latest) })
-    and (if @displayed is some(seen) { seen.is_true_to(@latest) })
-}
-
-// The package's own counts of how long the target, and what was displayed, have been hidden.
-// proved.stet shows that they're right.
-internal spec fn Targeter.target_hidden_for(self) -> Duration? { @track()?.hidden_for }
-internal spec fn Targeter.displayed_hidden_for(self) -> Duration? { @displayed?.hidden_for }
-
-internal spec fn Targeter.displayed_kind(self) -> Int? { @displayed?.kind }
-
-// The package's own count of how long a candidate has led the suggestion by the margin.
-internal spec fn Targeter.lead_of(self, id: Id) -> Lead? {
-  if @current?.hold is some(:suggested(rivals)) { rivals.lead_of(id) } else { none }
-}
-
-// Whether cycling owes `waiting` a turn before it gives `served` another.
-pub spec fn Targeter.owes_turn(self, waiting: Id, served: Id) -> Bool {
-  @cycling.owes_turn(waiting, served)
-}
-
-// Whether a new round of cycling has begun with the lock.
-spec fn Targeter.is_on_first_turn(self) -> Bool {
-  @locked_id() is some(id) and @cycling.has_only(id)
-}
-
-spec fn Targeter.suggests_the_best(self) -> Bool {
-  not @is_locked()
-    and if @track() is some(held) {
-      @latest.favors(held.id, none)
-    } else {
-      every id: Id { not @can_select(id) }
-    }
-}
-
-// Whether an update let a candidate with this lead win only if the lead has lasted, and kept the
-// suggestion only if it hasn't. A new suggestion starts every lead afresh.
-spec fn Targeter.judged_rival(self, id: Id, lead: Lead?, reason: Reason?) -> Bool {
-  is_due = is_long_enough(lead, @settings)
-  match reason {
-    some(:lost(_)) => @lead_of(id) is none
-    some(:outscored) => @lead_of(id) is none and (is_due or @target()?.id != id)
-    else => @lead_of(id) == lead and not is_due
-  }
-}
-
-// Whether a call's result tells its caller exactly what became of the target.
-spec fn reports<Id: Key + Copy + Owned>(
-  change: Change<Id>?,
-  before: Target<Id>?,
-  after: Target<Id>?,
-) -> Bool {
-  if change is some(told) {
-    told.from == before and told.to == after and before != after
-  } else {
-    before == after
-  }
-}
-
-// Whether an update's reason is what really happened. The player's reasons never are.
-spec fn Change.is_explained_by(self, frame: Frame<Id>, settings: Settings) -> Bool {
-  before = @from else return @reason is :found
-  is_same = @to is some(after) and after == Target { ..before, is_obstructed: after.is_obstructed }
-  match @reason {
-    :outscored => not before.is_locked and @to is some(rival) and rival.id != before.id
-    :obstructed => is_same and @to?.is_obstructed == true
-    :revealed => is_same and @to?.is_obstructed == false
-    :lost(:removed) => every each in frame.candidates { each.id != before.id }
-    :lost(:changed_kind) => any each in frame.candidates {
-      each.id == before.id and each.kind != before.kind
-    }
-    :lost(:out_of_range) => any each in frame.candidates {
-      each.id == before.id and each.kind == before.kind and not each.is_nearby(settings)
-    }
-    :lost(:hidden_too_long) => frame.has_as(before.id, before.kind)
-      and frame.has_nearby(before.id, settings)
-      and not frame.shows(before.id)
-    :found | :locked | :released | :flicked | :cycled | :switched_kind => false
-  }
 }
