@@ -223,15 +223,11 @@ pub fn Targeter.flick(edit self, direction: Point) -> Change<Id>? {
 
   // It goes back if it can, or else takes the best in its cone, going by where things are in the
   // latest frame.
-  spec start = (old self).flick_origin()
   claim if (old self).is_up_to_date() {
-    if (old self).goes_back(start, direction) {
+    if (old self).goes_back((old self).flick_origin(), direction) {
       @locked_id() == (old self).way_back()?.earlier
-    } else if flicks.has_choice(@latest, kind, start, direction, @settings.flick_degrees) {
-      @locked_id() is some(id)
-        and flicks.is_best(@latest, kind, id, start, direction, @settings.flick_degrees)
     } else {
-      result is none
+      (old self).flicked_as_usual(direction, self, result)
     }
   }
 
@@ -313,130 +309,17 @@ pub fn Targeter.switch_kind(edit self) -> Change<Id>? {
 
 // Takes in a frame. One that's refused changes nothing.
 pub fn Targeter.update(edit self, frame: Frame<Id>) -> Change<Id>? fails BadFrame {
-  spec is_kept = (old self).track() is some(held) and held.survives(frame, old @settings)
-  spec is_passed = (old self).passes_lock_in(frame)
-
   claim succeeds == frame.is_valid()
-  claim if fails problem { problem.is_true_of(frame) }
-  claim if succeeds {
-    reports(result, (old self).target(), @target())
-  } else {
-    identical(self, old self)
-  }
+  claim if fails problem { problem.is_true_of(frame) and identical(self, old self) }
 
-  // A press acts on what it did before, unless that's gone, and then it acts on nothing.
-  claim if succeeds {
-    @press()
-      == if (old @displayed) is some(seen) and seen.survives(frame, @settings) {
-        some(seen.id)
-      } else {
-        none
-      }
-  }
-
-  // A lock lasts exactly as long as its target does, and no frame makes a new one but by passing.
-  claim if succeeds and not is_passed {
-    @locked_id() == if is_kept { (old self).locked_id() } else { none }
-  }
-
-  // It passes to the best of the kind that it had, and that's a turn.
-  claim if succeeds and is_passed {
-    @locked_id() is some(heir)
-      and @locked_kind() == (old self).locked_kind()
-      and frame.can_select(heir, @settings)
-      and frame.favors(heir, (old self).locked_kind(), @settings)
-      and @cycling.adds_turn_to(old @cycling, heir)
-  }
-
-  claim if succeeds {
-    @has_newly_passed_lock() == (is_passed or (is_kept and (old self).has_newly_passed_lock()))
-  }
-
-  // The reason is true of the frame, and a target is reported as lost exactly when it's gone.
-  claim if succeeds and result is some(change) { change.is_explained_by(frame, @settings) }
-  claim if succeeds and (old self).track() is some(held) {
-    (result is some(change) and change.reason is :lost(_)) != held.survives(frame, @settings)
-  }
-
-  claim if succeeds and @target() is some(target) {
-    target.is_obstructed != frame.shows(target.id) and frame.has_as(target.id, target.kind)
-  }
-
-  // The grace is counted from the first hidden frame.
-  claim if succeeds and @target_hidden_for() is some(time) {
-    @target()?.id == (old self).target()?.id
-      and time == ((old self).target_hidden_for().map(so_far => so_far + frame.elapsed) else 0s)
-      and time < @settings.grace
-  }
-
-  claim if succeeds and result is some(change) and change.reason is :lost(_) {
-    change.to?.id != change.from?.id or change.to?.kind != change.from?.kind
-  }
-
-  // A suggestion that's still there gives way only to a rival whose lead has lasted.
-  claim if succeeds and is_kept {
-    @target()?.id == (old self).target()?.id or result?.reason == :outscored
-  }
-
-  claim if succeeds {
-    every id: Id {
-      is_ahead = (old self).suggested_id() is some(held) and frame.puts_ahead(id, held, @settings)
-      is_hidden = frame.hides_in_range(id, @settings)
-      lead = lead_after((old self).lead_of(id), is_ahead, is_hidden, frame.elapsed, @settings)
-      @judged_rival(id, lead, result?.reason)
-    }
-  }
-
-  claim if succeeds {
-    every id: Id { @can_select(id) == frame.can_select(id, @settings) }
-  }
-
-  // The best of a kind, which a switch takes, is the frame's best of that kind.
-  claim if succeeds {
-    every id: Id, kind: Int? {
-      if @latest.favors(id, kind) { frame.favors(id, kind, @settings) }
-    }
-  }
-
-  claim if succeeds {
-    identical(@latest.aim, frame.aim_point()) and every candidate in frame.candidates {
-      identical(@position_of(candidate.id), some(candidate.position))
-    }
-  }
-
-  claim if succeeds {
-    every id: Id, kind: Int { (@kind_of(id) == kind) == frame.has_as(id, kind) }
-  }
-
-  // With no target to keep and no lock to pass, the best candidate is suggested, if there is one.
-  claim if succeeds and not is_kept and not is_passed {
-    if @target() is some(target) {
-      frame.can_select(target.id, @settings) and frame.favors(target.id, none, @settings)
-    } else {
-      every id: Id { not frame.can_select(id, @settings) }
-    }
-  }
-
-  // A round of cycling goes on for as long as anything is nearby, even if it's all hidden.
-  claim if succeeds and not is_passed {
-    if frame.has_anything_nearby(@settings) {
-      identical(@cycling, old @cycling)
-    } else {
-      @cycling.is_empty()
-    }
-  }
-
-  // The chance to take back a flick runs down, and ends with the lock's target.
-  claim if succeeds {
-    identical(@way_back(), if is_kept { (old self).way_back()?.after(frame.elapsed) } else { none })
-  }
-
-  // Nobody is left facing, or about to use, something that the game has removed.
-  claim if succeeds and @target() is some(target) {
-    frame.candidates.any(each => each.id == target.id)
-  }
-
-  claim if succeeds and @press() is some(id) { frame.candidates.any(each => each.id == id) }
+  // These rules are spelled out in claims/updating.stet.
+  claim if succeeds { @knows_candidates_of(frame) }
+  claim if succeeds { @follows_press(old self, frame) }
+  claim if succeeds { @follows_target(old self, frame) }
+  claim if succeeds { @follows_lock(old self, frame) }
+  claim if succeeds { @follows_suggestion(old self, frame, result?.reason) }
+  claim if succeeds { @follows_round(old self, frame) }
+  claim if succeeds { @explains_change(old self, frame, result) }
 
   before = @target()
   @latest = Scene.of_frame(frame, @settings)
