@@ -18,22 +18,18 @@ fn play(seed: u64, moves: [Move], kinds: [Int] = [0], passes_lock: Bool = false)
       :update => {
         frame = next_frame(edit rng, frame, settings.range, kinds)
         referee.observe(frame)
-        referee.check_update(targeter.update(frame))
+        referee.judge(:update, targeter.update(frame))
       }
-      :display => referee.check_display(targeter.display())
-      :lock => referee.check_lock(targeter.lock())
-      :release => referee.check_release(targeter.release())
-      :toggle_lock => if referee.seen is not none and referee.seen == referee.locked_id() {
-        referee.check_release(targeter.toggle_lock())
-      } else {
-        referee.check_lock(targeter.toggle_lock())
-      }
+      :display => referee.judge_display(targeter.display())
+      :lock => referee.judge(:lock, targeter.lock())
+      :release => referee.judge(:release, targeter.release())
+      :toggle_lock => referee.judge(:toggle_lock, targeter.toggle_lock())
       :flick => {
         direction = vec2(rng.float() - 0.5, rng.float() - 0.5)
-        referee.check_flick(targeter.flick(direction), direction)
+        referee.judge(:flick(direction), targeter.flick(direction))
       }
-      :cycle => referee.check_cycle(targeter.cycle())
-      :switch_kind => referee.check_switch(targeter.switch_kind())
+      :cycle => referee.judge(:cycle, targeter.cycle())
+      :switch_kind => referee.judge(:switch_kind, targeter.switch_kind())
     }
 
     expect targeter.target() == referee.told

@@ -3,6 +3,9 @@
 import targetlock { Candidate, Change, Frame, Marker, Point, Reason, Settings, Target }
 import vectors { vec2 }
 
+// A call that may change the target.
+pub type Call = update | lock | release | toggle_lock | flick(Point) | cycle | switch_kind
+
 // A flick that moved the lock. It's from none if it started from the aim or from a lost marker.
 data Flick { from: Int?, direction: Point, at: Duration }
 
@@ -12,19 +15,17 @@ pub type Referee {
   aim: Point = vec2(0.0, 0.0),
   crowd: List<Candidate<Int>> = [],
   now: Duration = 0s,
-  elapsed: Duration = 0s,
   hidden_since: Map<Int, Duration> = Map(),
   // The last finite position that each candidate was given.
   places: Map<Int, Point> = Map(),
   // The candidates whose kind the latest frame changed.
   transformed: List<Int> = [],
-  // When each candidate began to lead the suggestion by the margin, moved on by the time of each
-  // frame that has hidden it since.
-  leading_since: Map<Int, Duration> = Map(),
+  // How long each rival has been seen to lead the suggestion by the margin.
+  led_for: Map<Int, Duration> = Map(),
   // The target, going only by the changes that were reported.
   pub readonly told: Target<Int>? = none,
   pub readonly seen: Int? = none,
-  // Whether the latest lock was passed on, and there's been no display since.
+  // Whether there's a lock that was passed on, and there's been no display since.
   is_surprised: Bool = false,
   // Where the latest display put the marker.
   drawn_at: Point? = none,
@@ -94,34 +95,7 @@ fn Referee.best_of(self, members: [Candidate<Int>]) -> Target<Int>? {
   members.max_by(member => @score(member)).map(member => @as_target(member.id, false))
 }
 
-// Checks that a call moved the target to `to`, and reported that exactly if it's a change.
-fn Referee.expect_move(edit self, change: Change<Int>?, to: Target<Int>?, reason: Reason) {
-  if to == @told {
-    expect change is none
-    return
-  }
-
-  expect change == Change { from: @told, to, reason }
-  if reason is :lost(_) or to?.id != @told?.id or to?.is_locked == true { @leading_since.clear() }
-  if reason is :locked | :released | :flicked | :switched_kind { @last_turn.clear() }
-  if reason is not :obstructed | :revealed { @last_flick = none }
-  if reason is :cycled and to is some(target) { @expect_fair_turn(target.id) }
-  if reason is not :obstructed | :revealed and to is some(target) and target.is_locked {
-    @is_surprised = reason is :lost(_)
-    @turns += 1
-    @last_turn[target.id] = @turns
-  }
-
-  @told = to
-}
-
-fn Referee.expect_fair_turn(self, id: Int) {
-  // Nothing gets another turn while one that could be reached hasn't had a turn since.
-  if @last_turn.get(id) is some(previous) {
-    expect @cyclable().all(member => @last_turn.get(member.id) is some(turn) and turn >= previous)
-  }
-}
-
+// Takes note of a frame, before the Targeter's answer to it is judged.
 pub fn Referee.observe(edit self, frame: Frame<Int>) {
   @transformed = frame.candidates
     .filter(member => @member(member.id) is some(before) and before.kind != member.kind)
@@ -131,7 +105,6 @@ pub fn Referee.observe(edit self, frame: Frame<Int>) {
   @screen = frame.screen
   @aim = frame.aim else vec2(@screen.x / 2.0, @screen.y / 2.0)
   @now += frame.elapsed
-  @elapsed = frame.elapsed
   for member in frame.candidates {
     if member.position.is_finite() { @places[member.id] = member.position }
   }
@@ -140,6 +113,25 @@ pub fn Referee.observe(edit self, frame: Frame<Int>) {
   @hidden_since = Map.of(hiding, member => (member.id, @hidden_since.get(member.id) else @now))
   if @seen is some(id) and @loss(id) is not none { @seen = none }
   if @crowd.all(member => @is_too_far(member)) { @last_turn.clear() }
+
+  var led_for = Map.of(@leaders(), member => {
+    (member.id, @led_for.get(member.id).map(time => time + frame.elapsed) else 0s)
+  })
+
+  for id, time in @led_for {
+    if @is_paused(id) { led_for[id] = time }
+  }
+
+  @led_for = led_for
+}
+
+// Returns what leads the suggestion by the margin, if there's a suggestion.
+fn Referee.leaders(self) -> List<Candidate<Int>> {
+  if @locked_id() is not none { return [] }
+  holder = @crowd.first_where(member => @told?.id == member.id) else return []
+  @selectable().filter(member => {
+    not holder.position.is_finite() or @score(member) - @score(holder) > @settings.switch_margin
+  })
 }
 
 // Whether this candidate is in range, and hidden for less than the grace.
@@ -149,33 +141,69 @@ fn Referee.is_paused(self, id: Int) -> Bool {
   member.distance <= @range_of(member) and @now - since < @settings.grace
 }
 
-pub fn Referee.check_update(edit self, change: Change<Int>?) {
+// Checks what a call returned, and then takes note of it.
+pub fn Referee.judge(edit self, call: Call, change: Change<Int>?) {
+  match call {
+    :update => @check_update(change)
+    :toggle_lock if @seen is not none and @seen == @locked_id() => @check_release(change)
+    :lock | :toggle_lock => @check_lock(change)
+    :release => @check_release(change)
+    :flick(direction) => @check_flick(change, direction)
+    :cycle => @check_cycle(change)
+    :switch_kind => @check_switch(change)
+  }
+
+  if change is some(made) { @record(call, made) }
+}
+
+fn Referee.record(edit self, call: Call, change: Change<Int>) {
+  match change.reason {
+    // It's the same target, held in the same way.
+    :obstructed | :revealed => @told = change.to
+    :found | :outscored | :lost(_) | :cycled => @record_new_target(call, change.to)
+    :locked | :released | :flicked | :switched_kind => {
+      @last_turn.clear()
+      @record_new_target(call, change.to)
+    }
+  }
+}
+
+fn Referee.record_new_target(edit self, call: Call, target: Target<Int>?) {
+  @last_flick = match call {
+    :flick(direction) => some(Flick { from: @flick_start(), direction, at: @now })
+    else => none
+  }
+
+  @told = target
+  @led_for.clear()
+  @is_surprised = call is :update and @locked_id() is not none
+  if @locked_id() is some(id) {
+    @turns += 1
+    @last_turn[id] = @turns
+  }
+}
+
+// Checks that a call moved the target to `to`, and reported that exactly if it's a change.
+fn Referee.expect_move(self, change: Change<Int>?, to: Target<Int>?, reason: Reason) {
+  if to == @told {
+    expect change is none
+  } else {
+    expect change == Change { from: @told, to, reason }
+  }
+}
+
+fn Referee.check_update(self, change: Change<Int>?) {
   before = @told else return @expect_move(change, @best_of(@selectable()), :found)
   if @loss(before.id) is some(loss) { return @check_loss(change, before, loss) }
 
-  if not before.is_locked {
-    holder = @member(before.id) else panic("it isn't lost")
-    margin = @settings.switch_margin
-    leaders = @selectable().filter(member => {
-      not holder.position.is_finite() or @score(member) - @score(holder) > margin
-    })
-
-    var starts = Map.of(leaders, member => (member.id, @leading_since.get(member.id) else @now))
-    for id, since in @leading_since {
-      if @is_paused(id) { starts[id] = since + @elapsed }
-    }
-
-    @leading_since = starts
-    delay = @settings.switch_delay
-    winner = @best_of(leaders.filter(member => @now - @leading_since[member.id] >= delay))
-    if winner is not none { return @expect_move(change, winner, :outscored) }
-  }
+  winner = @best_of(@leaders().filter(member => @led_for[member.id] >= @settings.switch_delay))
+  if winner is not none { return @expect_move(change, winner, :outscored) }
 
   held = @as_target(before.id, before.is_locked)
   @expect_move(change, held, if held.is_obstructed { :obstructed } else { :revealed })
 }
 
-fn Referee.check_loss(edit self, change: Change<Int>?, lost: Target<Int>, loss: targetlock.Loss) {
+fn Referee.check_loss(self, change: Change<Int>?, lost: Target<Int>, loss: targetlock.Loss) {
   heir = @best_of(@selectable().filter(member => member.kind == lost.kind))
   is_denied =
     not @settings.passes_lock or not lost.is_locked or loss is :out_of_range | :hidden_too_long
@@ -186,7 +214,8 @@ fn Referee.check_loss(edit self, change: Change<Int>?, lost: Target<Int>, loss: 
   @expect_move(change, heir.map(target => @as_target(target.id, true)), :lost(loss))
 }
 
-pub fn Referee.check_display(edit self, marker: Marker<Int>?) {
+// Checks what a display returned, and then takes note of it.
+pub fn Referee.judge_display(edit self, marker: Marker<Int>?) {
   @seen = @told?.id
   @is_surprised = false
   @drawn_at = marker?.position
@@ -202,20 +231,24 @@ pub fn Referee.check_display(edit self, marker: Marker<Int>?) {
   }
 }
 
-pub fn Referee.locked_id(self) -> Int? {
+fn Referee.locked_id(self) -> Int? {
   if @told?.is_locked == true { @told?.id } else { none }
 }
 
-pub fn Referee.check_lock(edit self, change: Change<Int>?) {
+fn Referee.check_lock(self, change: Change<Int>?) {
   @expect_move(change, @seen.map(id => @as_target(id, true)) else @told, :locked)
 }
 
-pub fn Referee.check_release(edit self, change: Change<Int>?) {
+fn Referee.check_release(self, change: Change<Int>?) {
   @expect_move(change, @told.map(target => @as_target(target.id, false)), :released)
 }
 
-// Returns the candidate that a flick or a turn of cycling starts from, if there is one.
+// Returns the candidate that cycling or a switch of kinds starts from, if there is one.
 fn Referee.start(self) -> Int? { @locked_id() else @seen }
+
+fn Referee.flick_start(self) -> Int? {
+  if @is_surprised { @seen } else { @start() }
+}
 
 fn flick_cost(offset: Point, direction: Point) -> F64 {
   angle = offset.y.atan2(offset.x) - direction.y.atan2(direction.x)
@@ -233,19 +266,16 @@ fn Referee.taken_back_to(self, origin: Point, direction: Point) -> Int? {
   if is_soon and is_opposite and not is_against { earlier.id } else { none }
 }
 
-pub fn Referee.check_flick(edit self, change: Change<Int>?, direction: Point) {
-  start = if @is_surprised { @seen } else { @start() }
-  origin = start.map(id => @places[id]) else @drawn_at else @aim
+fn Referee.check_flick(self, change: Change<Int>?, direction: Point) {
+  origin = @flick_start().map(id => @places[id]) else @drawn_at else @aim
   if @taken_back_to(origin, direction) is some(id) {
     @expect_move(change, @as_target(id, true), :flicked)
   } else {
     @check_ordinary_flick(change, origin, direction)
   }
-
-  if change is not none { @last_flick = Flick { from: start, direction, at: @now } }
 }
 
-fn Referee.check_ordinary_flick(edit self, change: Change<Int>?, origin: Point, direction: Point) {
+fn Referee.check_ordinary_flick(self, change: Change<Int>?, origin: Point, direction: Point) {
   cosine = @settings.flick_degrees.to_radians().cos()
   in_cone = @reachable().filter(member => {
     offset = member.position - origin
@@ -291,16 +321,21 @@ fn Referee.whose_turn(self) -> Int? {
   onward?.id else in_order[0].id
 }
 
-pub fn Referee.check_cycle(edit self, change: Change<Int>?) {
+fn Referee.check_cycle(self, change: Change<Int>?) {
   others = @cyclable().filter(member => @locked_id() != member.id)
   expect (change is none) == others.is_empty()
   id = change?.to?.id else return
   expect others.any(member => member.id == id)
   expect @whose_turn() == id
   @expect_move(change, @as_target(id, true), :cycled)
+
+  // Nothing gets another turn while one that could be reached hasn't had a turn since.
+  if @last_turn.get(id) is some(previous) {
+    expect @cyclable().all(member => @last_turn.get(member.id) is some(turn) and turn >= previous)
+  }
 }
 
-pub fn Referee.check_switch(edit self, change: Change<Int>?) {
+fn Referee.check_switch(self, change: Change<Int>?) {
   start = @start().map(id => @kind_of(id))
   kinds = @selectable().map(member => member.kind).filter(kind => start != kind).sorted()
   next = kinds.first_where(kind => start is some(from) and kind > from) else kinds.first()
