@@ -46,6 +46,18 @@ test "a bad setting prints as its name and what it must be" {
     and "{problem}" == "the setting range must be finite and over 0"
 }
 
+test "the first faulty candidate is named, for its position, then distance, then priority" {
+  nan = 0.0 / 0.0
+  var targeter = Targeter<Text>.new(usual)
+  var first = at("a", nan, distance: -1.0, priority: nan)
+  second = at("b", nan)
+  expect targeter.update(frame([first, second])) fails :bad_position(0)
+  first.position.x = 400.0
+  expect targeter.update(frame([first, second])) fails :bad_distance(0)
+  first.distance = 3.0
+  expect targeter.update(frame([first, second])) fails :bad_priority(0)
+}
+
 test "a frame's faults are named in order: elapsed time, screen, aim and then candidates" {
   var targeter = Targeter<Text>.new(usual)
   var next = Frame {
